@@ -1,0 +1,18 @@
+# Notes
+
+## Open questions
+SPEC.md names no class society's rules, so each of these was decided here. A naval architect should confirm them against the ship's Cargo Securing Manual.
+
+1. **Should wind and heave count?** The spec gives only roll and pitch, so they're left out. Class rules add both, and wind matters most on a tall outboard stack of empty boxes.
+2. **Do full roll and full pitch come together?** They're taken to, which is harsher than most class rules.
+3. **Should twistlock play and rod pretension count?** The spec gives neither, so a rod is stretched by racking alone. That suits cross lashings. It understates the tension in steep or external rods, which are also stretched when a corner lifts, and a vertical rod carries nothing.
+4. **What are the "permitted loads by bay and tier"?** They're taken to be the rod tension, the racking of the ends and sides, and the weight that a tier carries.
+
+## Rules that must always hold
+1. No rod in a final answer pushes: its tension is never negative.
+2. A slack rod is dropped and never put back, so the solving always ends.
+3. Every stack that I pass in gets its forces, or a named reason why not.
+4. A box is judged by the table row for its own bay and tier.
+5. Any force above that row's limit is flagged, and a stack with such a force, or with no answer, is never said to hold.
+6. The forces balance: the deck and the rods take all that the sea puts on the boxes.
+7. The package only reads, and only from the folder that I hand it.
