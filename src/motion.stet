@@ -43,7 +43,7 @@ pub fn Motion.is_valid(self) -> Bool {
 
 // Returns what gravity and inertia together do to a mass at this point. The ship is still for an
 // instant at the end of a swing, so there's no centrifugal force.
-pub fn Motion.acceleration(self, attitude: Attitude, at: Point) -> Force {
+internal fn Motion.acceleration(self, attitude: Attitude, at: Point) -> Force {
   roll = attitude.roll.sign * @roll.degrees.to_radians()
   pitch = attitude.pitch.sign * @pitch.degrees.to_radians()
   height = at.above_keel_m - @axis_m

@@ -1,0 +1,174 @@
+// The ship's lashing tables, which are three CSV files in one folder. README.md has their columns.
+import csv
+import grants
+import io
+import ./force { Corner }
+
+pub type Finite = F64 where it.is_finite(), "must be a finite number"
+pub type Positive = F64 where it > 0.0 and it.is_finite(), "must be above 0"
+pub type Limit = F64 where it >= 0.0 and it.is_finite(), "must be 0 or more"
+
+// A row of limits.csv, which applies to any container in this bay and tier.
+pub data Limits {
+  bay: Int,
+  tier: Int,
+  rod_kn: Limit,
+  twistlock_kn: Limit,
+  corner_post_kn: Limit,
+  end_racking_kn: Limit,
+  side_racking_kn: Limit,
+  weight_kg: Limit,
+}
+
+// A row of positions.csv: the middle of a stack's base, and its length between corner castings.
+pub data Position {
+  bay: Int,
+  row: Int,
+  bottom_tier: Int,
+  forward_m: Finite,
+  starboard_m: Finite,
+  above_keel_m: Finite,
+  length_m: Positive,
+}
+
+pub type Casting = top | bottom
+
+// A row of rods.csv. The rod lies in the plane of one end of the stack, and runs from a corner
+// casting to an anchor, which is measured from the middle of the stack's base. Its stiffness is
+// E × A, since its length depends on the heights of the containers.
+pub data Rod {
+  bay: Int,
+  lashing: Text,
+  name: Text,
+  tier: Int,
+  casting: Casting,
+  corner: Corner,
+  anchor_starboard_m: Finite,
+  anchor_up_m: Finite,
+  stiffness_kn: Positive,
+}
+
+Limits is csv.Csv
+Position is csv.Csv
+Rod is csv.Csv
+
+pub type Tables {
+  limits: Map<(Int, Int), Limits>,
+  positions: Map<(Int, Int), Position>,
+  lashings: Map<(Int, Text), List<Rod>>,
+}
+  claim every key, row in @limits { key == (row.bay, row.tier) }
+
+pub type TableError =
+  | unreadable(io.Error)
+  | not_csv(file: Text, cause: csv.ParseError)
+  | bad_cell(file: Text, cause: csv.RecordError)
+  | repeated_limits(bay: Int, tier: Int)
+  | repeated_position(bay: Int, row: Int)
+  | repeated_rod(bay: Int, lashing: Text, name: Text)
+  | rod_without_limits(bay: Int, tier: Int)
+
+TableError is Shown {
+  fn text(self) -> Text {
+    match self {
+      :unreadable(cause) => "{cause}"
+      :not_csv(file, cause) => "{file}: {cause}"
+      :bad_cell(file, cause) => "{file}: {cause}"
+      :repeated_limits(bay, tier) => "limits.csv has bay {bay}, tier {tier} twice"
+      :repeated_position(bay, row) => "positions.csv has bay {bay}, row {row} twice"
+      :repeated_rod(bay, lashing, name) => "rods.csv has {name} twice in bay {bay}'s {lashing}"
+      :rod_without_limits(bay, tier) => "rods.csv uses bay {bay}, tier {tier}, which has no limits"
+    }
+  }
+}
+
+pub fn read_tables(folder: grants.Readable) -> Tables fails TableError {
+  Tables.of(
+    read_rows<Limits>(folder, "limits.csv"),
+    read_rows<Position>(folder, "positions.csv"),
+    read_rows<Rod>(folder, "rods.csv"),
+  )
+}
+
+fn read_rows<Row: csv.Csv + Owned>(folder: grants.Readable, file: Str) -> List<Row> {
+  text = folder.read_text(file) catch cause { fail TableError.unreadable(cause) }
+  csv.decode<Row>(text, ',', csv.RecordOptions { trim_cells: true }) catch failure {
+    match failure {
+      csv.ParseError(cause) => fail TableError.not_csv(file, cause)
+      csv.RecordError(cause) => fail TableError.bad_cell(file, cause)
+    }
+  }
+}
+
+// Indexes the rows. A repeated row is refused, since there's no telling which one is meant.
+pub fn Tables.of(limits: [Limits], positions: [Position], rods: [Rod]) -> Tables fails TableError {
+  claim if succeeds {
+    every row in limits { identical(result.limits_for(row.bay, row.tier), some(row)) }
+  }
+
+  by_tier = index_limits(limits)
+  Tables {
+    limits: by_tier,
+    positions: index_positions(positions),
+    lashings: index_rods(rods, by_tier),
+  }
+}
+
+fn index_limits(rows: [Limits]) -> Map<(Int, Int), Limits> fails TableError {
+  var index = Map<(Int, Int), Limits>()
+  for row in rows {
+    if index.has((row.bay, row.tier)) { fail :repeated_limits(row.bay, row.tier) }
+    index[(row.bay, row.tier)] = row
+  }
+
+  index
+}
+
+fn index_positions(rows: [Position]) -> Map<(Int, Int), Position> fails TableError {
+  var index = Map<(Int, Int), Position>()
+  for position in rows {
+    key = (position.bay, position.row)
+    if index.has(key) { fail :repeated_position(position.bay, position.row) }
+    index[key] = position
+  }
+
+  index
+}
+
+fn index_rods(rods: [Rod], limits: Map<(Int, Int), Limits>) -> Map<(Int, Text), List<Rod>>
+    fails TableError {
+  var index = Map<(Int, Text), List<Rod>>()
+  for rod in rods {
+    // No container could stand in that tier, so the rod would be left off without a word.
+    if not limits.has((rod.bay, rod.tier)) { fail :rod_without_limits(rod.bay, rod.tier) }
+
+    edit lashing = index.get_or_insert((rod.bay, rod.lashing), [])
+    if lashing.any(other => other.name == rod.name) {
+      fail :repeated_rod(rod.bay, rod.lashing, rod.name)
+    }
+
+    lashing.push(rod)
+  }
+
+  index
+}
+
+pub fn Tables.limits_for(self, bay: Int, tier: Int) -> Limits? {
+  claim if result is some(row) { row.bay == bay and row.tier == tier }
+
+  @limits.get((bay, tier))
+}
+
+internal fn Tables.position(self, bay: Int, row: Int) -> Position? { @positions.get((bay, row)) }
+
+// Returns the rods of one of the bay's named lashings.
+internal fn Tables.rods(self, bay: Int, lashing: Str) -> List<Rod>? {
+  @lashings.get((bay, lashing))
+}
+
+// Returns the bay's next tier above this one. Ships differ in how they number their tiers.
+internal fn Tables.tier_above(self, bay: Int, tier: Int) -> Int? {
+  @limits
+    .filter_map((_, row) => if row.bay == bay and row.tier > tier { row.tier } else { none })
+    .min()
+}

@@ -1,0 +1,100 @@
+import system { FakeDisk }
+
+const limits_header =
+  "bay,tier,rod_kn,twistlock_kn,corner_post_kn,end_racking_kn,side_racking_kn,weight_kg"
+
+const rods_header =
+  "bay,lashing,name,tier,casting,corner,anchor_starboard_m,anchor_up_m,stiffness_kn"
+
+fn demo_disk() -> FakeDisk {
+  var disk = FakeDisk.new()
+  for (name, bytes) in demo_files { disk.files[name] = bytes }
+  disk
+}
+
+const demo_files = embed "../demo/ship/"
+
+with Fs, Disk, FileInfo, FileControl = demo_disk()
+
+fn read() -> Tables { read_tables(grants.fake_folder().readable) }
+
+fn append(file: Str, line: Str) { grants.fake_folder().append(file, "{line}\n") }
+
+fn refusal() -> Text {
+  _ = read() catch e { return "{e}" }
+  "accepted"
+}
+
+test "each row is found by its own bay, and its tier, row or lashing" {
+  tables = read()
+  expect tables.limits_for(2, 84)?.weight_kg == 70_000.0
+  expect tables.limits_for(22, 84)?.weight_kg == 115_000.0
+  expect tables.limits_for(2, 90) is none and tables.limits_for(84, 2) is none
+  expect tables.position(22, 4)?.starboard_m == -5.0
+  expect tables.position(2, 4) is none
+  expect tables.rods(22, "bridge")?.size == 8
+  expect tables.rods(2, "bridge") is none
+}
+
+test "tiers are in order of their numbers, wherever their rows are" {
+  append("limits.csv", "02,80,1,1,1,1,1,1")
+  tables = read()
+  expect tables.tier_above(2, 80) == 82 and tables.tier_above(2, 86) == 88
+  expect tables.tier_above(2, 88) is none and tables.tier_above(22, 88) == 90
+}
+
+test "a spreadsheet's export is read" {
+  Fs.files["limits.csv"] = concat(["\u{feff}{limits_header},note\r\n02, 82, 1,2,3,4,5,6,old\r\n"])
+  Fs.files["rods.csv"] = concat([rods_header])
+  expect read().limits_for(2, 82) == Limits {
+    bay: 2,
+    tier: 82,
+    rod_kn: 1.0,
+    twistlock_kn: 2.0,
+    corner_post_kn: 3.0,
+    end_racking_kn: 4.0,
+    side_racking_kn: 5.0,
+    weight_kg: 6.0,
+  }
+}
+
+test "a missing file is named" {
+  file = each("limits.csv", "positions.csv", "rods.csv")
+  _ = Fs.files.swap_remove(file)
+  expect refusal() == "\"{file}\": no such file or folder"
+}
+
+test "a limit that no force could be compared with is refused" {
+  append("limits.csv", "30,82,{each("-1", "NaN", "inf", "1e999", "", "high")},1,1,1,1,1")
+  expect read() fails :bad_cell("limits.csv", csv.RecordError { column: "rod_kn", line: 11, .. })
+}
+
+test "a bad row is refused, with what's wrong" {
+  (file, line, message) = each(
+    ("limits.csv", "2,84,1,1,1,1,1,1", "limits.csv has bay 2, tier 84 twice"),
+    (
+      "limits.csv",
+      "2,90,1",
+      "limits.csv: a row has a different number of cells than the header, on line 11",
+    ),
+    ("positions.csv", "22,3,82,0,0,20,12", "positions.csv has bay 22, row 3 twice"),
+    ("positions.csv", "22,5,82,0,0,20,0", "positions.csv: length_m: must be above 0, on line 10"),
+    (
+      "rods.csv",
+      "2,deck,aft port lower,82,top,aft_port,1,0,9",
+      "rods.csv has aft port lower twice in bay 2's deck",
+    ),
+    (
+      "rods.csv",
+      "2,deck,long,83,top,aft_port,1,0,9",
+      "rods.csv uses bay 2, tier 83, which has no limits",
+    ),
+    (
+      "rods.csv",
+      "2,deck,long,84,top,aft_port,1,0,-9",
+      "rods.csv: stiffness_kn: must be above 0, on line 26",
+    ),
+  )
+  append(file, line)
+  expect refusal() == message
+}
