@@ -5,6 +5,7 @@ pub module
 import grants
 import ./src/force
 import ./src/motion
+import ./src/stack
 import ./src/tables
 
 // The ship's tables.
@@ -21,8 +22,11 @@ pub type Limit = tables.Limit
 // What the loading program passes in.
 pub type Motion = motion.Motion
 pub type Swing = motion.Swing
+pub type Stack = stack.Stack
+pub type Container = stack.Container
 
 // What it gets back.
+pub type Reason = stack.Reason
 pub type Attitude = motion.Attitude
 pub type Roll = motion.Roll
 pub type Pitch = motion.Pitch

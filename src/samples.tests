@@ -1,0 +1,26 @@
+// The ship and the containers that the tests share.
+import csv
+import ./stack { Container, Stack }
+import ./tables { Limits, Position, Rod, Tables }
+
+const limits_csv: Str = embed "../demo/ship/limits.csv"
+const positions_csv: Str = embed "../demo/ship/positions.csv"
+const rods_csv: Str = embed "../demo/ship/rods.csv"
+
+// Returns the demo's ship, with these rods as well as her own.
+pub fn ship(more_rods: [Rod] = []) -> Tables {
+  Tables.of(
+    csv.decode<Limits>(limits_csv, ','),
+    csv.decode<Position>(positions_csv, ','),
+    csv.decode<Rod>(rods_csv, ',') + more_rods,
+  )
+}
+
+pub fn box(tier: Int, weight_kg: Int = 20_000) -> Container {
+  Container { id: "box {tier}", tier, weight_kg, height_m: 2.6 }
+}
+
+// Returns a stack on the centreline in bay 22.
+pub fn amidships(lashing: Text?, containers: [Container]) -> Stack {
+  Stack { bay: 22, row: 0, lashing, containers }
+}

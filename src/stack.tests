@@ -1,0 +1,78 @@
+import ./samples { amidships, box, ship }
+
+test "containers stand in order of their tiers, each with its own limits" {
+  high_cube = Container { ..box(84), height_m: 2.9 }
+  column = Column.of(ship(), amidships(none, [box(86), box(82), high_cube]))
+  expect column.levels.map(level => level.container.tier) == [82, 84, 86]
+  expect column.levels.map(level => level.limits.weight_kg) == [140_000.0, 115_000.0, 90_000.0]
+  expect column.levels[2].centre.above_keel_m.is_near(22.0 + 2.6 + 2.9 + 0.45 * 2.6, 1e-9)
+  expect column.rods.is_empty()
+}
+
+test "a rod's length and slope come from the heights of the containers" {
+  rod = Rod {
+    bay: 22,
+    lashing: "3-4-5",
+    name: "long",
+    tier: 84,
+    casting: :top,
+    corner: :aft_port,
+    anchor_starboard_m: 3.0 - width_m / 2.0,
+    anchor_up_m: 1.2,
+    stiffness_kn: 50_000.0,
+  }
+
+  [fitted] =
+    Column.of(ship([rod]), amidships("3-4-5", [box(82), box(84)])).rods else panic("one rod")
+  expect fitted.level == 1 and fitted.kn_per_m.is_near(10_000.0, 1e-6)
+  expect fitted.to_starboard.is_near(0.6, 1e-9) and fitted.to_up.is_near(-0.8, 1e-9)
+
+  stub = Rod { ..rod, anchor_starboard_m: -width_m / 2.0, anchor_up_m: 5.2 }
+  expect Column.of(ship([stub]), amidships("3-4-5", [box(82), box(84)])) fails :rod_has_no_length(
+    "long"
+  )
+}
+
+test "a rod is only fitted if its tier has a container" {
+  (containers, rods) = each((0, 0), (1, 0), (2, 4), (3, 8))
+  stack = amidships("bridge", List.filled_by(containers, i => box(82 + 2 * i)))
+  expect Column.of(ship(), stack).rods.size == rods
+}
+
+fn refusal(stack: Stack, tables: Tables = ship()) -> Reason? {
+  _ = Column.of(tables, stack) catch reason { return reason }
+  none
+}
+
+test refusal {
+  Stack { ..amidships(none, [box(82)]), row: 9 }     => :unknown_position
+  Stack { ..amidships("bridge", [box(82)]), bay: 2 } => :unknown_lashing("bridge")
+  amidships(none, [box(82), box(83)])                => :no_limits(83)
+  amidships(none, [box(82), box(84), box(84)])       => :repeated_tier(84)
+  amidships(none, [box(82), box(86)])                => :nothing_below(86)
+  amidships(none, [box(84)])                         => :nothing_below(84)
+  amidships(none, [box(82, 0)])                      => :bad_weight(82)
+  amidships(none, [box(82), box(84, -1)])            => :bad_weight(84)
+  amidships(none, [])                                => none
+}
+
+test "a container with an impossible number is refused" {
+  bad = each(-1.0, F64.nan(), F64.infinity())
+  (container, reason) = each(
+    (Container { ..box(82), height_m: bad }, Reason.bad_height(82)),
+    (Container { ..box(82), height_m: 0.0 }, Reason.bad_height(82)),
+    (Container { ..box(82), centre_of_gravity: bad }, Reason.bad_centre_of_gravity(82)),
+    (Container { ..box(82), door_end_kn_per_m: bad }, Reason.bad_stiffness(82)),
+    (Container { ..box(82), closed_end_kn_per_m: bad }, Reason.bad_stiffness(82)),
+  )
+  expect refusal(amidships(none, [container])) == reason
+}
+
+test "a stack on a pedestal starts at its own bottom tier" {
+  demo = ship()
+  limits = [82, 84].filter_map(tier => demo.limits_for(22, tier))
+  centreline = demo.position(22, 0) else panic("the demo has it")
+  tables = Tables.of(limits, [Position { ..centreline, bottom_tier: 84 }], [])
+  expect refusal(amidships(none, [box(84)]), tables) is none
+  expect refusal(amidships(none, [box(82), box(84)]), tables) == :below_base(82)
+}
