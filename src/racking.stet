@@ -1,0 +1,108 @@
+// Finds the rods' tensions.
+//
+// Each end of a stack is a chain of springs, since each container's end frame racks in proportion
+// to the force across it. A rod is one more spring, from a joint of that chain to the ship. Joint 0
+// is the deck, and joint n is the top of the nth container, and so the bottom of the next.
+import ./force { End, Force }
+import ./stack { Column, FittedRod, Reason }
+
+pub type Tension = taut(kn: F64) | slack
+
+pub fn Tension.kn(self) -> F64 {
+  if self is :taut(kn) { kn } else { 0.0 }
+}
+
+// Returns the tension in each of the column's rods, given the force on each of its containers.
+pub fn tensions(column: Column, loads: [Force]) -> List<Tension> fails Reason {
+  require loads.size == column.levels.size
+
+  claim terminates
+  claim if succeeds { result.size == column.rods.size }
+  claim if succeeds {
+    every tension in result { tension.kn() >= 0.0 }
+  }
+
+  var rods = List.filled(column.rods.size, Tension.taut(0.0))
+  loop {
+    decreases rods.count(rod => rod is not :slack)
+
+    solved = solve(column, loads, rods)
+    if solved.any(rod => not rod.kn().is_finite()) { fail :overflow }
+    if solved.all(rod => rod.kn() >= 0.0) { return solved }
+    rods = drop_pushing(solved)
+  }
+}
+
+fn drop_pushing(rods: [Tension]) -> List<Tension> {
+  claim result.size == rods.size
+  claim every i, rod in rods { (result[i] is :slack) == (rod is :slack or rod.kn() < 0.0) }
+
+  rods.map(rod => if rod.kn() < 0.0 { :slack } else { rod })
+}
+
+// Solves the stack as if each rod that's still taut could push as well as pull.
+fn solve(column: Column, loads: [Force], rods: [Tension]) -> List<Tension> {
+  require loads.size == column.levels.size, rods.size == column.rods.size
+
+  claim result.size == rods.size
+  claim every i, rod in rods { (result[i] is :slack) == (rod is :slack) }
+
+  fore = sway(column, loads, rods, :fore)
+  aft = sway(column, loads, rods, :aft)
+  List.filled_by(rods.size, i => {
+    if rods[i] is :slack { return :slack }
+    fitted = column.rods[i]
+    joints = match fitted.rod.corner.end {
+      :fore => fore
+      :aft => aft
+    }
+
+    // Swaying toward the anchor shortens the rod. Subtracting from 0 avoids a tension of -0.
+    :taut(0.0 - fitted.kn_per_m * fitted.to_starboard * joints[joint(fitted)])
+  })
+}
+
+// Returns how far each joint of one end moves to starboard, in metres.
+fn sway(column: Column, loads: [Force], rods: [Tension], end: End) -> List<F64> {
+  require loads.size == column.levels.size, rods.size == column.rods.size
+
+  claim result.size == column.levels.size + 1
+
+  // Each end takes half of a container's load, and splits it between its top and its bottom.
+  var push = List.filled(column.levels.size + 1, 0.0)
+  for i, level in column.levels {
+    push[i] += loads[i].starboard / 2.0 * (1.0 - level.container.centre_of_gravity)
+    push[i + 1] += loads[i].starboard / 2.0 * level.container.centre_of_gravity
+  }
+
+  var hold = List.filled(column.levels.size + 1, 0.0)
+  for i, fitted in column.rods {
+    if fitted.rod.corner.end == end and rods[i] is not :slack {
+      hold[joint(fitted)] += fitted.kn_per_m * fitted.to_starboard * fitted.to_starboard
+    }
+  }
+
+  // Going down, all that's above a joint is replaced by one more push and one more spring on it.
+  for i, level in reverse column.levels {
+    frame = level.container.racking_kn_per_m(end)
+    passed_down = frame / (frame + hold[i + 1])
+    push[i] += push[i + 1] * passed_down
+    hold[i] += hold[i + 1] * passed_down
+  }
+
+  // Going up, each joint's place then follows from that of the one below.
+  var joints = List.filled(column.levels.size + 1, 0.0)
+  for i, level in column.levels {
+    frame = level.container.racking_kn_per_m(end)
+    joints[i + 1] = (push[i + 1] + frame * joints[i]) / (frame + hold[i + 1])
+  }
+
+  joints
+}
+
+fn joint(fitted: FittedRod) -> Int {
+  match fitted.rod.casting {
+    :bottom => fitted.level
+    :top => fitted.level + 1
+  }
+}

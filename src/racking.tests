@@ -1,0 +1,68 @@
+import ./force { Corner }
+import ./samples { amidships, box, ship }
+import ./stack { width_m }
+import ./tables { Rod }
+
+// Returns a 5 m rod from the top of a tier, whose anchor is 3 m across and 4 m down. Its stiffness
+// is 10,000 kN/m along its length, which is 3,600 kN/m across the ship.
+fn cross_rod(tier: Int, corner: Corner) -> Rod {
+  Rod {
+    bay: 22,
+    lashing: "test",
+    name: "{corner} {tier}",
+    tier,
+    casting: :top,
+    corner,
+    anchor_starboard_m: corner.side.sign * (width_m / 2.0 - 3.0),
+    anchor_up_m: F64(tier - 80) * 1.3 - 4.0,
+    stiffness_kn: 50_000.0,
+  }
+}
+
+// Pushes each container to starboard by so many kN.
+fn pushed(rods: [Rod], kns: [F64]) -> List<Tension> {
+  stack = amidships("test", List.filled_by(kns.size, i => box(82 + 2 * i)))
+  tensions(Column.of(ship(rods), stack), kns.map(kn => Force { starboard: kn }))
+}
+
+test "the rod that would push is dropped, and the other takes its share" {
+  cross = [cross_rod(82, :aft_port), cross_rod(82, :aft_starboard)]
+
+  // 45 kN reaches the top of the door end, where the frame and one rod share it.
+  pull = 45.0 * 3_600.0 / (3_600.0 + 3_700.0) / 0.6
+  expect pushed(cross, [200.0]) is [:slack, :taut(kn)] and kn.is_near(pull, 1e-9)
+  expect pushed(cross, [-200.0]) is [:taut(kn), :slack] and kn.is_near(pull, 1e-9)
+}
+
+test "the stiffer, closed end leaves less to its rod" {
+  pull = 45.0 * 3_600.0 / (3_600.0 + 15_700.0) / 0.6
+  expect pushed([cross_rod(82, :fore_starboard)], [200.0])[0].kn().is_near(pull, 1e-9)
+}
+
+test "a rod on the second tier is stretched by the racking of both" {
+  // With no rod, the frames would carry 145 kN and 45 kN.
+  free_sway = (145.0 + 45.0) / 3_700.0
+  pull = free_sway / (2.0 / 3_700.0 + 1.0 / 3_600.0) / 0.6
+  expect pushed([cross_rod(84, :aft_starboard)], [200.0, 200.0])[0].kn().is_near(pull, 1e-9)
+}
+
+test "dropping one rod can slacken another" {
+  // The upper rod pushes, which at first keeps the lower joint to starboard.
+  rods = [cross_rod(82, :aft_starboard), cross_rod(84, :aft_starboard)]
+  column = Column.of(ship(rods), amidships("test", [box(82), box(84)]))
+  loads = [Force { starboard: 400.0 }, Force { starboard: -220.0 }]
+  first = solve(column, loads, [:taut(0.0), :taut(0.0)])
+  expect first[0].kn() > 0.0 and first[1].kn() < 0.0
+  expect tensions(column, loads) == [:slack, :slack]
+}
+
+test "a rod that nothing stretches has no tension" {
+  rod = cross_rod(82, each(Corner.all))
+  expect "{pushed([rod], [0.0])[0].kn()}" == "0"
+  expect pushed([Rod { ..rod, casting: :bottom }], [200.0]) == [:taut(0.0)]
+}
+
+test "a load that isn't finite is never taken for a slack rod" {
+  kn = each(F64.nan(), F64.infinity(), -F64.infinity())
+  expect pushed([cross_rod(82, :aft_port)], [kn]) fails :overflow
+}
