@@ -2,7 +2,9 @@
 import math { tau }
 import ./force { Force }
 
-pub const gravity = 9.81  // m/s²
+const gravity = 9.81  // m/s²
+
+pub fn weight_kn(kg: F64) -> F64 { kg / 1000.0 * gravity }
 
 // A harmonic swing, to this many degrees on either side of level.
 pub data Swing { degrees: F64, period_s: F64 }

@@ -1,5 +1,6 @@
 // The ship and the containers that the tests share.
 import csv
+import ./motion { Motion, Swing }
 import ./stack { Container, Stack }
 import ./tables { Limits, Position, Rod, Tables }
 
@@ -23,4 +24,13 @@ pub fn box(tier: Int, weight_kg: Int = 20_000) -> Container {
 // Returns a stack on the centreline in bay 22.
 pub fn amidships(lashing: Text?, containers: [Container]) -> Stack {
   Stack { bay: 22, row: 0, lashing, containers }
+}
+
+// The periods are so long that only gravity counts, which keeps sums by hand short.
+pub fn leaning(roll_degrees: F64, pitch_degrees: F64) -> Motion {
+  Motion {
+    roll: Swing { degrees: roll_degrees, period_s: 1e9 },
+    pitch: Swing { degrees: pitch_degrees, period_s: 1e9 },
+    axis_m: 12.0,
+  }
 }

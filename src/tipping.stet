@@ -1,0 +1,153 @@
+// Carries the forces down a stack from its top, once the rods' tensions are known.
+import arrays
+import ./force { Corner, End, Force, Side }
+import ./motion { Attitude, Motion, weight_kn }
+import ./racking { Tension }
+import ./stack { Column, FittedRod, Level, Reason, width_m }
+import ./tables { Casting }
+
+// What a force acts on. Each part belongs to one container.
+pub type Part =
+  | rod(name: Text)      // The tension in a rod that's hooked to it.
+  | twistlock(Corner)    // The uplift on a twistlock under it.
+  | corner_post(Corner)  // The compression at whichever end of the post has more.
+  | end_frame(End)       // The racking across the ship.
+  | side_wall(Side)      // The racking along the ship.
+  | weight               // Its weight in still water, with that of all the containers above it.
+
+Part is Shown {
+  fn text(self) -> Text {
+    match self {
+      :rod(name) => "tension in rod {name}"
+      :twistlock(corner) => "uplift on {corner.end} {corner.side} twistlock"
+      :corner_post(corner) => "compression in {corner.end} {corner.side} post"
+      :end_frame(end) => "racking of {end} end"
+      :side_wall(side) => "racking of {side} side"
+      :weight => "weight"
+    }
+  }
+}
+
+pub data Load { part: Part, kn: F64 }
+
+// The forces on one container, with the ship in one attitude. `feet` has what each bottom corner
+// puts on the twistlock under it, in the order of `Corner.all`. A slack rod's load is 0.
+pub data Forces { attitude: Attitude, loads: List<Load>, feet: Corners, slack_rods: List<Text> }
+
+pub type Corners = [Force; 4]
+
+data Pull { fitted: FittedRod, tension: Tension }
+
+pub spec fn Forces.is_sound(self) -> Bool {
+  every load in @loads {
+    load.kn.is_finite() and if load.part is :rod(_) { load.kn >= 0.0 }
+  }
+}
+
+// Returns the forces on each of the column's containers, from the bottom up.
+pub fn forces(column: Column, motion: Motion, attitude: Attitude) -> List<Forces> fails Reason {
+  claim if succeeds { result.size == column.levels.size }
+  claim if succeeds {
+    every each in result { each.is_sound() and each.attitude == attitude }
+  }
+
+  inertia = column.levels.map(level => {
+    motion.acceleration(attitude, level.centre) * (F64(level.container.weight_kg) / 1000.0)
+  })
+
+  tensions = racking.tensions(column, inertia)
+  pulls = List.filled_by(tensions.size, i => Pull { fitted: column.rods[i], tension: tensions[i] })
+
+  var found = List<Forces>(), above: Corners = [Force {}; 4], carried_kg = 0.0
+  for i, level in reverse column.levels {
+    invariant every each in found { each.is_sound() and each.attitude == attitude }
+
+    hooked = pulls.filter(pull => pull.fitted.level == i)
+    body = carry(level, column.length_m, inertia[i], with_rods(above, hooked, :top))
+    feet = with_rods(body.bottom, hooked, :bottom)
+    carried_kg += F64(level.container.weight_kg)
+
+    loads = list_loads(body, feet, hooked, carried_kg)
+    if not (feet.all(foot => foot.is_finite()) and loads.all(load => load.kn.is_finite())) {
+      fail :overflow
+    }
+
+    slack_rods = hooked.filter(pull => pull.tension is :slack).map(pull => pull.fitted.rod.name)
+    found.push(Forces { attitude, loads, feet, slack_rods })
+    above = feet
+  }
+
+  found.reversed()
+}
+
+// Adds the pull of each rod that's hooked to these castings.
+fn with_rods(corners: Corners, pulls: [Pull], casting: Casting) -> Corners {
+  var total = corners
+  for Pull { fitted, tension } in pulls {
+    if fitted.rod.casting != casting { continue }
+    direction = Force { starboard: fitted.to_starboard, up: fitted.to_up }
+    total[Int(fitted.rod.corner)] += direction * tension.kn()
+  }
+
+  total
+}
+
+// The forces at both ends of a container's posts, and the racking of its two ends and two sides.
+data Body { top: Corners, bottom: Corners, end_racking: [F64; 2], side_racking: [F64; 2] }
+
+// Balances one container, given its own load and the forces on its top corners.
+fn carry(level: Level, length_m: F64, own: Force, top: Corners) -> Body {
+  var across = [0.0; 2], along = [0.0; 2]
+  for corner in Corner.all {
+    across[Int(corner.end)] += top[Int(corner)].starboard
+    along[Int(corner.side)] += top[Int(corner)].forward
+  }
+
+  // This is the share of its own load that acts at the top of each wall.
+  raised = own * (level.container.centre_of_gravity / 2.0)
+  end_racking = arrays.map(across, kn => kn + raised.starboard)
+  side_racking = arrays.map(along, kn => kn + raised.forward)
+
+  var bottom = top
+  for corner in Corner.all {
+    // A wall that's racked tips, which presses down on its leading corner and lifts the other.
+    tipping = level.container.height_m * (
+      corner.side.sign * end_racking[Int(corner.end)] / width_m
+        + corner.end.sign * side_racking[Int(corner.side)] / length_m
+    )
+
+    // A wall's two corners share its shear equally.
+    bottom[Int(corner)] = own / 4.0 + Force {
+      forward: along[Int(corner.side)] / 2.0,
+      starboard: across[Int(corner.end)] / 2.0,
+      up: top[Int(corner)].up - tipping,
+    }
+  }
+
+  Body { top, bottom, end_racking, side_racking }
+}
+
+fn list_loads(body: Body, feet: Corners, pulls: [Pull], carried_kg: F64) -> List<Load> {
+  claim if pulls.all(pull => pull.tension.kn() >= 0.0) {
+    every load in result {
+      if load.part is :rod(_) { load.kn >= 0.0 }
+    }
+  }
+
+  rods = pulls.map(pull => Load { part: :rod(pull.fitted.rod.name), kn: pull.tension.kn() })
+  twistlocks = Corner.all.map(corner => {
+    Load { part: :twistlock(corner), kn: max(0.0, feet[Int(corner)].up) }
+  })
+
+  posts = Corner.all.map(corner => {
+    compression = max(-body.top[Int(corner)].up, -body.bottom[Int(corner)].up)
+    Load { part: :corner_post(corner), kn: max(0.0, compression) }
+  })
+
+  ends = End.all.map(end => Load { part: :end_frame(end), kn: body.end_racking[Int(end)].abs() })
+  sides = Side.all.map(side => {
+    Load { part: :side_wall(side), kn: body.side_racking[Int(side)].abs() }
+  })
+
+  rods + twistlocks + posts + ends + sides + [Load { part: :weight, kn: weight_kn(carried_kg) }]
+}
