@@ -38,10 +38,12 @@ pub type Corners = [Force; 4]
 
 data Pull { fitted: FittedRod, tension: Tension }
 
+pub spec fn Load.is_sound(self) -> Bool {
+  @kn.is_finite() and if @part is :rod(_) { @kn >= 0.0 }
+}
+
 pub spec fn Forces.is_sound(self) -> Bool {
-  every load in @loads {
-    load.kn.is_finite() and if load.part is :rod(_) { load.kn >= 0.0 }
-  }
+  every load in @loads { load.is_sound() }
 }
 
 // Returns the forces on each of the column's containers, from the bottom up.
