@@ -3,10 +3,13 @@
 pub module
 
 import grants
+import ./src/checks
 import ./src/force
 import ./src/motion
+import ./src/report
 import ./src/stack
 import ./src/tables
+import ./src/tipping
 
 // The ship's tables.
 pub type Tables = tables.Tables
@@ -26,7 +29,17 @@ pub type Stack = stack.Stack
 pub type Container = stack.Container
 
 // What it gets back.
+pub type Report = report.Report
+pub type Verdict = report.Verdict
+pub type Outcome = report.Outcome
 pub type Reason = stack.Reason
+pub type ContainerReport = report.ContainerReport
+pub type Check = checks.Check
+pub type CheckVerdict = checks.CheckVerdict
+pub type Part = tipping.Part
+pub type Forces = tipping.Forces
+pub type Load = tipping.Load
+pub type Corners = tipping.Corners
 pub type Attitude = motion.Attitude
 pub type Roll = motion.Roll
 pub type Pitch = motion.Pitch
@@ -38,4 +51,10 @@ pub type Side = force.Side
 // Reads limits.csv, positions.csv and rods.csv. The tables don't keep the handle.
 pub fn read_tables(folder: grants.Readable) -> Tables fails TableError uses files.read {
   tables.read_tables(folder)
+}
+
+// Returns a report for each stack, in the same order. Stacks don't affect each other, so you can
+// pass several plans for one position and compare them.
+pub fn solve(ship: Tables, design: Motion, stacks: [Stack]) -> List<Report> {
+  stacks.map(each => report.solve_stack(ship, design, each))
 }
