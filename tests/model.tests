@@ -1,0 +1,360 @@
+// Compares the package with a slow model, which shares none of its code. The model tries every set
+// of taut rods until one is consistent, solves each by Gaussian elimination, and finds the corner
+// forces by taking moments about each tier's base.
+import lashing {
+  Attitude, Container, ContainerReport, Corner, Forces, Limits, Motion, Part, Position, Rod, Stack,
+  Swing, Tables,
+}
+import math { pi }
+
+type Percent = Int where 0 <= it <= 100
+
+data BoxPlan { weight: Percent, height: Percent, centre: Percent, doors_fore: Bool }
+
+data RodPlan {
+  level: Percent,
+  at_top: Bool,
+  corner: Corner,
+  across: Percent,
+  up: Percent,
+  stiffness: Percent,
+}
+
+data SeaPlan {
+  roll: Percent,
+  roll_period: Percent,
+  pitch: Percent,
+  forward: Percent,
+  starboard: Percent,
+}
+
+type Boxes = List<BoxPlan> where 1 <= it.size <= 8
+type Rods = List<RodPlan> where it.size <= 8
+
+data World { motion: Motion, position: Position, boxes: List<Container>, rods: List<Rod> }
+
+fn between(low: F64, high: F64, share: Percent) -> F64 { low + (high - low) * F64(share) / 100.0 }
+
+// Tiers are numbered from 0, so that a tier is also an index.
+fn world(sea: SeaPlan, boxes: [BoxPlan], rods: [RodPlan]) -> World {
+  World {
+    motion: Motion {
+      roll: Swing {
+        degrees: between(35.0, 0.0, sea.roll),
+        period_s: between(8.0, 35.0, sea.roll_period),
+      },
+      pitch: Swing { degrees: between(9.0, 0.0, sea.pitch), period_s: 11.0 },
+      axis_m: 12.0,
+    },
+    position: Position {
+      bay: 1,
+      row: 1,
+      bottom_tier: 0,
+      forward_m: between(-180.0, 180.0, sea.forward),
+      starboard_m: between(-28.0, 28.0, sea.starboard),
+      above_keel_m: 25.0,
+      length_m: 5.853,
+    },
+    boxes: List.filled_by(boxes.size, tier => Container {
+      id: "{tier}",
+      tier,
+      weight_kg: 2_000 + 300 * boxes[tier].weight,
+      height_m: between(2.9, 1.3, boxes[tier].height),
+      centre_of_gravity: between(0.7, 0.2, boxes[tier].centre),
+      doors: if boxes[tier].doors_fore { :fore } else { :aft },
+    }),
+    rods: List.filled_by(rods.size, i => Rod {
+      bay: 1,
+      lashing: "any",
+      name: "{i}",
+      tier: rods[i].level % boxes.size,
+      casting: if rods[i].at_top { :top } else { :bottom },
+      corner: rods[i].corner,
+      anchor_starboard_m: between(-2.0, 2.0, rods[i].across),
+      anchor_up_m: between(-0.5, 8.0, rods[i].up),
+      stiffness_kn: between(90_000.0, 5_000.0, rods[i].stiffness),
+    }),
+  }
+}
+
+// Every limit of every tier is different.
+fn limits(tier: Int) -> Limits {
+  Limits {
+    bay: 1,
+    tier,
+    rod_kn: 100.0 + F64(tier),
+    twistlock_kn: 200.0 + F64(tier),
+    corner_post_kn: 500.0 + F64(tier),
+    end_racking_kn: 150.0 + F64(tier),
+    side_racking_kn: 50.0 + F64(tier),
+    weight_kg: 60_000.0 + F64(tier),
+  }
+}
+
+fn World.solve(self) -> List<ContainerReport> {
+  tables = Tables.of(List.filled_by(@boxes.size, limits), [@position], @rods)
+  stack = Stack {
+    bay: 1,
+    row: 1,
+    lashing: if @rods.is_empty() { none } else { "any" },
+    containers: @boxes,
+  }
+
+  reports = lashing.solve(tables, @motion, [stack])
+  :solved(containers) = reports[0].outcome else panic("a sound stack was refused: {reports}")
+  containers
+}
+
+// From here on, x is forward, y is to starboard and z is up, from the middle of the stack's base.
+data Push { tier: Int, y: F64, z: F64, fx: F64, fy: F64, fz: F64 }
+
+const width = 2.259
+
+fn sides(corner: Corner) -> (F64, F64) {
+  match corner {
+    :fore_port => (1.0, -1.0)
+    :fore_starboard => (1.0, 1.0)
+    :aft_port => (-1.0, -1.0)
+    :aft_starboard => (-1.0, 1.0)
+  }
+}
+
+fn World.height_of(self, count: Int) -> F64 { @boxes[..count].sum(box => box.height_m) }
+
+fn World.inertia(self, attitude: Attitude, box: Container) -> Push {
+  roll = @motion.roll.degrees * pi / 180.0 * match attitude.roll {
+    :to_port => -1.0
+    :upright => 0.0
+    :to_starboard => 1.0
+  }
+
+  pitch = @motion.pitch.degrees * pi / 180.0 * match attitude.pitch {
+    :bow_up => -1.0
+    :level => 0.0
+    :bow_down => 1.0
+  }
+
+  roll_rate = roll * 4.0 * pi * pi / (@motion.roll.period_s * @motion.roll.period_s)
+  pitch_rate = pitch * 4.0 * pi * pi / (@motion.pitch.period_s * @motion.pitch.period_s)
+  z = @height_of(box.tier) + box.centre_of_gravity * box.height_m
+  arm = @position.above_keel_m + z - @motion.axis_m
+  tonnes = F64(box.weight_kg) / 1000.0
+  heave = roll_rate * @position.starboard_m + pitch_rate * @position.forward_m
+  Push {
+    tier: box.tier,
+    y: 0.0,
+    z,
+    fx: tonnes * (9.81 * pitch.sin() + pitch_rate * arm),
+    fy: tonnes * (9.81 * pitch.cos() * roll.sin() + roll_rate * arm),
+    fz: tonnes * (-9.81 * pitch.cos() * roll.cos() - heave),
+  }
+}
+
+fn joint(rod: Rod) -> Int {
+  rod.tier + if rod.casting is :top { 1 } else { 0 }
+}
+
+// Returns the force on the rod's casting for each kN of tension, and the rod's length.
+fn World.line(self, rod: Rod) -> (Push, F64) {
+  y = sides(rod.corner).1 * width / 2.0
+  z = @height_of(joint(rod))
+  length = ((rod.anchor_starboard_m - y).powi(2) + (rod.anchor_up_m - z).powi(2)).sqrt()
+  fy = (rod.anchor_starboard_m - y) / length
+  (Push { tier: rod.tier, y, z, fx: 0.0, fy, fz: (rod.anchor_up_m - z) / length }, length)
+}
+
+// Each row ends with its right-hand side.
+fn eliminate(take equations: List<List<F64>>) -> List<F64> {
+  var rows = equations
+  for pivot in 0..rows.size {
+    for other in 0..rows.size {
+      if other == pivot { continue }
+      factor = rows[other][pivot] / rows[pivot][pivot]
+      for column in 0..=rows.size { rows[other][column] -= factor * rows[pivot][column] }
+    }
+  }
+
+  List.filled_by(rows.size, i => rows[i][rows.size] / rows[i][i])
+}
+
+// Returns the tensions of the rods at one end, where `end` is 1 for fore and -1 for aft.
+fn World.tensions(self, own: [Push], end: F64, rods: [Rod]) -> List<F64> {
+  n = @boxes.size
+  for taut in 0..(1 << rods.size) {
+    var rows = List.filled(n + 1, List.filled(n + 2, 0.0))
+    for i, box in @boxes {
+      frame = if (box.doors is :fore) == (end > 0.0) { 3_700.0 } else { 15_700.0 }
+      for (near, far, share) in [
+        (i, i + 1, 1.0 - box.centre_of_gravity),
+        (i + 1, i, box.centre_of_gravity),
+      ] {
+        rows[near][near] += frame
+        rows[near][far] -= frame
+        rows[near][n + 1] += own[i].fy / 2.0 * share
+      }
+    }
+
+    for i, rod in rods {
+      (line, length) = @line(rod)
+      if is_in(taut, i) {
+        rows[joint(rod)][joint(rod)] += rod.stiffness_kn / length * line.fy * line.fy
+      }
+    }
+
+    rows[0] = List.filled_by(n + 2, column => if column == 0 { 1.0 } else { 0.0 })
+    sway = eliminate(rows)
+    stretched = rods.map(rod => {
+      (line, length) = @line(rod)
+      -sway[joint(rod)] * line.fy * rod.stiffness_kn / length
+    })
+
+    agrees = List.filled_by(rods.size, i => if is_in(taut, i) {
+      stretched[i] >= -1e-9
+    } else {
+      stretched[i] <= 1e-9
+    })
+
+    if not agrees.has(false) { return stretched.map(kn => max(kn, 0.0)) }
+  }
+
+  panic("a stack of springs always has a position of rest")
+}
+
+fn is_in(set: Int, i: Int) -> Bool { ((set >> i) & 1) == 1 }
+
+// Returns the upward force on one corner of the plane at height z, from the pushes above it.
+fn World.lift(self, corner: Corner, z: F64, own: [Push], pulls: [Push]) -> F64 {
+  (end, side) = sides(corner)
+  rolling = own.sum(p => p.fy * (p.z - z)) / 2.0 + pulls.sum(p => p.fy * (p.z - z) - p.fz * p.y)
+  pitching = own.sum(p => p.fx * (p.z - z)) / 2.0
+  own.sum(p => p.fz) / 4.0
+    + pulls.sum(p => p.fz) / 2.0
+    - side * rolling / width
+    - end * pitching / @position.length_m
+}
+
+// Returns the force on each part of each tier.
+fn World.expected(self, attitude: Attitude) -> Map<(Int, Part), F64> {
+  own = @boxes.map(box => @inertia(attitude, box))
+  var found = Map<(Int, Part), F64>()
+  for corner in Corner.all {
+    rods = @rods.filter(rod => rod.corner.end == corner.end)
+    var pulls = List<Push>()
+    for i, kn in @tensions(own, sides(corner).0, rods) {
+      line = @line(rods[i]).0
+      pulls.push(Push { ..line, fy: line.fy * kn, fz: line.fz * kn })
+      found[(rods[i].tier, :rod(rods[i].name))] = kn
+    }
+
+    for tier, box in @boxes {
+      (base, top) = (@height_of(tier), @height_of(tier + 1))
+      hooked = pulls.filter(pull => pull.tier >= tier)
+      higher = hooked.filter(pull => pull.z > base)
+      at_top = @lift(corner, top, own[tier + 1..], higher)
+      at_base = @lift(corner, base, own[tier..], higher)
+      swaying = own[tier + 1..] + [
+        Push {
+          ..own[tier],
+          fx: own[tier].fx * box.centre_of_gravity,
+          fy: own[tier].fy * box.centre_of_gravity,
+        },
+      ]
+
+      found[(tier, :twistlock(corner))] = max(@lift(corner, base, own[tier..], hooked), 0.0)
+      found[(tier, :corner_post(corner))] = max(-min(at_top, at_base), 0.0)
+      found[(tier, :end_frame(corner.end))] =
+        (swaying.sum(p => p.fy) / 2.0 + higher.sum(p => p.fy)).abs()
+      found[(tier, :side_wall(corner.side))] = (swaying.sum(p => p.fx) / 2.0).abs()
+      found[(tier, :weight)] = F64(@boxes[tier..].sum(each => each.weight_kg)) * 0.00981
+    }
+  }
+
+  found
+}
+
+fn expected_limit(tier: Int, part: Part) -> F64 {
+  match part {
+    :rod(_) => 100.0 + F64(tier)
+    :twistlock(_) => 200.0 + F64(tier)
+    :corner_post(_) => 500.0 + F64(tier)
+    :end_frame(_) => 150.0 + F64(tier)
+    :side_wall(_) => 50.0 + F64(tier)
+    :weight => (60_000.0 + F64(tier)) * 0.00981
+  }
+}
+
+test "every force, limit and verdict agrees with the model" (
+  sea: SeaPlan,
+  boxes: Boxes,
+  rods: Rods,
+) {
+  case = world(sea, boxes, rods)
+  containers = case.solve()
+  var worst = Map<(Int, Part), F64>()
+  for i in 0..9 {
+    expected = case.expected(containers[0].cases[i].attitude)
+    expect containers.sum(each => each.cases[i].loads.size) == expected.size
+    for container in containers {
+      for load in container.cases[i].loads {
+        key = (container.tier, load.part)
+        kn = expected.get(key) else panic("the model has no {key}")
+        expect load.kn.is_near(kn, 1e-6)
+        worst[key] = max(kn, worst.get(key) else 0.0)
+      }
+    }
+  }
+
+  expect containers.sum(each => each.checks.size) == worst.size
+  for container in containers {
+    for check in container.checks {
+      expect worst.get((container.tier, check.part)) is some(kn) and check.kn.is_near(kn, 1e-6)
+      expect check.limit_kn.is_near(expected_limit(container.tier, check.part), 1e-9)
+      expect (check.verdict is :over_limit) == (check.kn > check.limit_kn)
+    }
+  }
+}
+
+fn tension(forces: Forces, rod: Rod) -> F64 {
+  forces.loads.first_where(load => load.part == :rod(rod.name))?.kn else panic("it's fitted")
+}
+
+test "the deck and the rods take all that the sea puts on a stack" (
+  sea: SeaPlan,
+  boxes: Boxes,
+  rods: Rods,
+) {
+  case = world(sea, boxes, rods)
+  containers = case.solve()
+  for i, bottom in containers[0].cases {
+    // The sums are of the forces along x, y and z, and of the moments about x, y and z.
+    var sums = [0.0; 6]
+    for box in case.boxes { add(edit sums, 0.0, case.inertia(bottom.attitude, box), 1.0) }
+
+    for rod in case.rods {
+      x = sides(rod.corner).0 * case.position.length_m / 2.0
+      add(edit sums, x, case.line(rod).0, tension(containers[rod.tier].cases[i], rod))
+    }
+
+    for corner in Corner.all {
+      (end, side) = sides(corner)
+      foot = bottom.feet[Int(corner)]
+      push = Push {
+        tier: 0,
+        y: side * width / 2.0,
+        z: 0.0,
+        fx: foot.forward,
+        fy: foot.starboard,
+        fz: foot.up,
+      }
+
+      add(edit sums, end * case.position.length_m / 2.0, push, -1.0)
+    }
+
+    expect sums.all(sum => sum.abs() < 1e-6)
+  }
+}
+
+fn add(edit sums: [F64; 6], x: F64, p: Push, times: F64) {
+  terms = [p.fx, p.fy, p.fz, p.y * p.fz - p.z * p.fy, p.z * p.fx - x * p.fz, x * p.fy - p.y * p.fx]
+  for i, term in terms { sums[i] += term * times }
+}
