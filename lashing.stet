@@ -56,5 +56,10 @@ pub fn read_tables(folder: grants.Readable) -> Tables fails TableError uses file
 // Returns a report for each stack, in the same order. Stacks don't affect each other, so you can
 // pass several plans for one position and compare them.
 pub fn solve(ship: Tables, design: Motion, stacks: [Stack]) -> List<Report> {
+  claim terminates
+  claim never panics
+  claim result.size == stacks.size
+  claim every i, each in result { each.answers(ship, stacks[i]) }
+
   stacks.map(each => report.solve_stack(ship, design, each))
 }

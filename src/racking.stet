@@ -29,7 +29,14 @@ pub fn tensions(column: Column, loads: [Force]) -> List<Tension> fails Reason {
     solved = solve(column, loads, rods)
     if solved.any(rod => not rod.kn().is_finite()) { fail :overflow }
     if solved.all(rod => rod.kn() >= 0.0) { return solved }
-    rods = drop_pushing(solved)
+    next = drop_pushing(solved)
+
+    // A rod that has been dropped is never added back.
+    prove every i, rod in rods {
+      if rod is :slack { next[i] is :slack }
+    }
+
+    rods = next
   }
 }
 

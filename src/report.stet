@@ -17,12 +17,20 @@ pub data Report { bay: Int, row: Int, outcome: Outcome }
 pub type Verdict = holds | overloaded | unsolved
 
 pub fn Report.verdict(self) -> Verdict {
+  claim (result is :unsolved) == (@outcome is :unsolved(_))
+  claim (result is :holds)
+    == (@outcome is :solved(found) and every each in found {
+      every check in each.checks { check.verdict is :within_limit }
+    })
+
   :solved(containers) = @outcome else return :unsolved
   is_over = containers.any(each => each.checks.any(check => check.verdict is :over_limit))
   if is_over { :overloaded } else { :holds }
 }
 
 pub fn solve_stack(tables: Tables, motion: Motion, stack: Stack) -> Report {
+  claim result.answers(tables, stack)
+
   containers = solve_containers(tables, motion, stack) catch reason {
     return Report { bay: stack.bay, row: stack.row, outcome: :unsolved(reason) }
   }
@@ -32,6 +40,11 @@ pub fn solve_stack(tables: Tables, motion: Motion, stack: Stack) -> Report {
 
 fn solve_containers(tables: Tables, motion: Motion, stack: Stack) -> List<ContainerReport>
     fails Reason {
+  claim if succeeds { accounts_for(result, stack) }
+  claim if succeeds {
+    every each in result { each.is_judged_in(tables, stack.bay) }
+  }
+
   if not motion.is_valid() { fail :bad_motion }
   column = Column.of(tables, stack)
   by_attitude = attitudes().map(attitude => tipping.forces(column, motion, attitude))
@@ -46,4 +59,28 @@ fn solve_containers(tables: Tables, motion: Motion, stack: Stack) -> List<Contai
       cases,
     }
   })
+}
+
+// The definitions below are for claims.
+
+pub spec fn Report.answers(self, tables: Tables, stack: Stack) -> Bool {
+  @bay == stack.bay
+    and @row == stack.row
+    and if @outcome is :solved(found) {
+      accounts_for(found, stack) and every each in found { each.is_judged_in(tables, stack.bay) }
+    }
+}
+
+spec fn accounts_for(found: [ContainerReport], stack: Stack) -> Bool {
+  found.size == stack.containers.size and every container in stack.containers {
+    any each in found { each.id == container.id and each.tier == container.tier }
+  }
+}
+
+spec fn ContainerReport.is_judged_in(self, tables: Tables, bay: Int) -> Bool {
+  tables.limits_for(bay, @tier) is some(row)
+    and (every check in @checks { check.is_judged_by(row) })
+    and @cases.size == 9
+    and (every forces in @cases { forces.is_sound() })
+    and checks.covers(@checks, @cases)
 }

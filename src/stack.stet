@@ -61,6 +61,10 @@ Reason is Shown {
 // A container in its place, with its own row of limits. `base_m` is from the base of the stack.
 pub data Level { container: Container, limits: Limits, centre: Point, base_m: F64 }
 
+pub spec fn Level.has_own_row(self, tables: Tables, bay: Int) -> Bool {
+  identical(tables.limits_for(bay, @container.tier), some(@limits))
+}
+
 // A rod that's hooked to the container at `level`, where the lowest is 0. The two cosines give its
 // direction from the casting to the anchor.
 pub data FittedRod { rod: Rod, level: Size, kn_per_m: F64, to_starboard: F64, to_up: F64 }
@@ -70,20 +74,34 @@ pub data Column { length_m: F64, levels: List<Level>, rods: List<FittedRod> }
   where rods.all(fitted => fitted.level < levels.size)
 
 pub fn Column.of(tables: Tables, stack: Stack) -> Column fails Reason {
-  position = tables.position(stack.bay, stack.row) else fail :unknown_position
-  levels = stow(tables, stack.bay, position, stack.containers.sorted_by(each => each.tier))
+  claim if succeeds { result.levels.size == stack.containers.size }
+  claim if succeeds {
+    every level in result.levels { level.has_own_row(tables, stack.bay) }
+  }
 
-  var rods = List<FittedRod>()
-  if stack.lashing is some(name) {
-    lashing = tables.rods(stack.bay, name) else fail :unknown_lashing(name)
-    for rod in lashing {
-      // A short stack has nothing to hook the higher rods to.
-      level = levels.find_where(each => each.container.tier == rod.tier) else continue
-      rods.push(fit(rod, level, levels[level]))
+  claim if succeeds {
+    every container in stack.containers {
+      any level in result.levels { identical(level.container, container) }
     }
   }
 
-  Column { length_m: position.length_m, levels, rods }
+  position = tables.position(stack.bay, stack.row) else fail :unknown_position
+  rising = stack.containers.sorted_by(each => each.tier)
+  levels = stow(tables, stack.bay, position, rising)
+  prove every container in stack.containers {
+    any each in rising { identical(each, container) }
+  }
+
+  prove every container in rising {
+    any level in levels { identical(level.container, container) }
+  }
+
+  rods: List<Rod> = match stack.lashing {
+    some(name) => tables.rods(stack.bay, name) else fail :unknown_lashing(name)
+    none => []
+  }
+
+  Column { length_m: position.length_m, rods: fit_all(rods, levels), levels }
 }
 
 // Stands each container on the one before it.
@@ -110,6 +128,18 @@ fn stow(tables: Tables, bay: Int, position: Position, containers: [Container]) -
   }
 
   levels
+}
+
+fn fit_all(rods: [Rod], levels: [Level]) -> List<FittedRod> fails Reason {
+  claim if succeeds {
+    every fitted in result { fitted.level < levels.size }
+  }
+
+  rods.filter_map(rod => {
+    // A short stack has nothing to hook the higher rods to.
+    level = try levels.find_where(each => each.container.tier == rod.tier)
+    fit(rod, level, levels[level])
+  })
 }
 
 fn fit(rod: Rod, level: Size, hooked_to: Level) -> FittedRod fails Reason {

@@ -46,6 +46,13 @@ pub spec fn Forces.is_sound(self) -> Bool {
   every load in @loads { load.is_sound() }
 }
 
+spec fn has_every_corner(loads: [Load]) -> Bool {
+  every corner: Corner {
+    (any load in loads { load.part == :twistlock(corner) })
+      and any load in loads { load.part == :corner_post(corner) }
+  }
+}
+
 // Returns the forces on each of the column's containers, from the bottom up.
 pub fn forces(column: Column, motion: Motion, attitude: Attitude) -> List<Forces> fails Reason {
   claim if succeeds { result.size == column.levels.size }
@@ -130,6 +137,7 @@ fn carry(level: Level, length_m: F64, own: Force, top: Corners) -> Body {
 }
 
 fn list_loads(body: Body, feet: Corners, pulls: [Pull], carried_kg: F64) -> List<Load> {
+  claim has_every_corner(result)
   claim if pulls.all(pull => pull.tension.kn() >= 0.0) {
     every load in result {
       if load.part is :rod(_) { load.kn >= 0.0 }
