@@ -16,3 +16,16 @@ SPEC.md names no class society's rules, so each of these was decided here. A nav
 5. Any force above that row's limit is flagged, and a stack with such a force, or with no answer, is never said to hold.
 6. The forces balance: the deck and the rods take all that the sea puts on the boxes.
 7. The package only reads, and only from the folder that I hand it.
+
+## Other rules
+- A force that equals its limit passes.
+- A post's compression is the larger of those at its top and its bottom. The bottom's includes a quarter of the container's own weight, which errs on the safe side.
+- A rod whose tier has no container isn't fitted, and isn't reported. A slack rod is reported with a tension of 0.
+- A rod is judged by the row of the container that it's hooked to, and a twistlock by the row of the container on top of it.
+- Containers may come in any order, but must fill their bay's tiers from the position's `bottom_tier` up, with no gap. The tiers are those in limits.csv, however they're numbered.
+- A weight of 0 is taken to be missing, so its stack is unsolved.
+- An empty stack holds, if its position, its lashing and the motion are valid.
+- A motion needs angles of 0 to 90 degrees and periods above 0, even for an angle of 0. Otherwise every stack is unsolved.
+- Stacks don't lean on each other, and two plans for one position are solved separately.
+- Every container is 2.259 m across between its castings, and as long as its position. So two 20 ft boxes under a 40 ft one can't be described.
+- A rod in a tier that has no limits is an error in the tables.
