@@ -1,5 +1,4 @@
 // Carries the forces down a stack from its top, once the rods' tensions are known.
-import arrays
 import ./force { Corner, End, Force, Side }
 import ./motion { Attitude, Motion, weight_kn }
 import ./racking { Tension }
@@ -114,8 +113,8 @@ fn carry(level: Level, length_m: F64, own: Force, top: Corners) -> Body {
 
   // This is the share of its own load that acts at the top of each wall.
   raised = own * (level.container.centre_of_gravity / 2.0)
-  end_racking = arrays.map(across, kn => kn + raised.starboard)
-  side_racking = arrays.map(along, kn => kn + raised.forward)
+  end_racking = [across[0] + raised.starboard, across[1] + raised.starboard]
+  side_racking = [along[0] + raised.forward, along[1] + raised.forward]
 
   var bottom = top
   for corner in Corner.all {
