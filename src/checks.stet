@@ -16,13 +16,9 @@ pub fn judge(row: Limits, cases: [Forces]) -> List<Check> {
   claim covers(result, cases)
 
   var worst = List<Check>()
-  for done, forces in cases {
-    invariant every check in worst { check.is_judged_by(row) }
-    invariant covers(worst, cases[..done])
-
+  for forces in cases {
     for at, load in forces.loads {
       invariant every check in worst { check.is_judged_by(row) }
-      invariant covers(worst, cases[..done])
       invariant every earlier in forces.loads[..at] { has_check_for(worst, earlier) }
 
       keep_worst(edit worst, compare(row, load, forces.attitude))

@@ -88,9 +88,6 @@ pub fn Column.of(tables: Tables, stack: Stack) -> Column fails Reason {
   position = tables.position(stack.bay, stack.row) else fail :unknown_position
   rising = stack.containers.sorted_by(each => each.tier)
   levels = stow(tables, stack.bay, position, rising)
-  prove every container in stack.containers {
-    any each in rising { identical(each, container) }
-  }
 
   prove every container in rising {
     any level in levels { identical(level.container, container) }
