@@ -50,12 +50,23 @@ pub type Side = force.Side
 
 // Reads limits.csv, positions.csv and rods.csv. The tables don't keep the handle.
 pub fn read_tables(folder: grants.Readable) -> Tables fails TableError uses files.read {
+  // A read takes as long as the disk does, so `terminates` is claimed of the work after it: see
+  // `decode_rows` and `Tables.of`.
+  claim never panics
+
+  // `uses files.read` alone would allow a file outside the folder.
+  claim never uses files except [grants.Readable.read_text]
+  claim grants.Readable.read_text.calls.size <= 3
+  claim before grants.Readable.read_text(handle, name) {
+    handle == folder and name is "limits.csv" | "positions.csv" | "rods.csv"
+  }
+
   tables.read_tables(folder)
 }
 
 // Returns a report for each stack, in the same order. Stacks don't affect each other, so you can
 // pass several plans for one position and compare them.
-pub fn solve(ship: Tables, design: Motion, stacks: [Stack]) -> List<Report> {
+pub fn solve(ship: Tables, design: Motion, stacks: [Stack]) -> List<Report> uses nothing {
   claim terminates
   claim never panics
   claim result.size == stacks.size

@@ -92,6 +92,12 @@ pub fn read_tables(folder: grants.Readable) -> Tables fails TableError {
 
 fn read_rows<Row: csv.Csv + Owned>(folder: grants.Readable, file: Str) -> List<Row> {
   text = folder.read_text(file) catch cause { fail TableError.unreadable(cause) }
+  decode_rows<Row>(file, text)
+}
+
+fn decode_rows<Row: csv.Csv + Owned>(file: Str, text: Str) -> List<Row> {
+  claim terminates
+
   csv.decode<Row>(text, ',', csv.RecordOptions { trim_cells: true }) catch failure {
     match failure {
       csv.ParseError(cause) => fail TableError.not_csv(file, cause)
@@ -101,7 +107,10 @@ fn read_rows<Row: csv.Csv + Owned>(folder: grants.Readable, file: Str) -> List<R
 }
 
 // Indexes the rows. A repeated row is refused, since there's no telling which one is meant.
-pub fn Tables.of(limits: [Limits], positions: [Position], rods: [Rod]) -> Tables fails TableError {
+pub fn Tables.of(limits: [Limits], positions: [Position], rods: [Rod]) -> Tables fails TableError
+    uses nothing {
+  claim terminates
+  claim never panics
   claim if succeeds {
     every row in limits { identical(result.limits_for(row.bay, row.tier), some(row)) }
   }

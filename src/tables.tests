@@ -3,6 +3,8 @@ import system { FakeDisk }
 const limits_header =
   "bay,tier,rod_kn,twistlock_kn,corner_post_kn,end_racking_kn,side_racking_kn,weight_kg"
 
+const positions_header = "bay,row,bottom_tier,forward_m,starboard_m,above_keel_m,length_m"
+
 const rods_header =
   "bay,lashing,name,tier,casting,corner,anchor_starboard_m,anchor_up_m,stiffness_kn"
 
@@ -97,4 +99,69 @@ test "a bad row is refused, with what's wrong" {
   )
   append(file, line)
   expect refusal() == message
+}
+
+test "each column of a position and a rod is read into its own field, in any order" {
+  Fs.files["positions.csv"] = concat([
+    "length_m,above_keel_m,starboard_m,forward_m,bottom_tier,row,bay\n6.5,21,-3,-40,84,1,2\n",
+  ])
+  Fs.files["rods.csv"] = concat(["{rods_header}\n2, deck ,a,86,bottom,aft_port,-1.5,0.25,900\n"])
+  tables = read()
+  expect tables.position(2, 1) == Position {
+    bay: 2,
+    row: 1,
+    bottom_tier: 84,
+    forward_m: -40.0,
+    starboard_m: -3.0,
+    above_keel_m: 21.0,
+    length_m: 6.5,
+  }
+
+  expect tables.rods(2, "deck") is some([rod])
+    and rod == Rod {
+      bay: 2,
+      lashing: "deck",
+      name: "a",
+      tier: 86,
+      casting: :bottom,
+      corner: :aft_port,
+      anchor_starboard_m: -1.5,
+      anchor_up_m: 0.25,
+      stiffness_kn: 900.0,
+    }
+}
+
+test "every column of numbers refuses what it can't stand for, and says where" {
+  (file, header, row, floats) = each(
+    ("limits.csv", limits_header, "30,82,1,1,1,1,1,1", (2, 8)),
+    ("positions.csv", positions_header, "30,0,82,1,1,1,1", (3, 7)),
+    ("rods.csv", rods_header, "2,deck,a,82,top,aft_port,1,1,1", (6, 9)),
+  )
+  at = each(floats.0..floats.1)
+  column = header.split(',').list()[at]
+  cell = each("NaN", "inf", "-inf", "", "-0.001", "0")
+  var cells = row.split(',').list()
+  cells[at] = cell
+  Fs.files[file] = concat(["{header}\n{cells.join(",")}\n"])
+
+  is_size = column is "length_m" | "stiffness_kn"
+  is_allowed = match cell {
+    "0" => not is_size
+    "-0.001" => not is_size and file != "limits.csv"
+    else => false
+  }
+
+  if is_allowed {
+    // The demo's rods are in tiers that the new limits.csv doesn't have.
+    if file == "limits.csv" { Fs.files["rods.csv"] = concat([rods_header]) }
+    expect refusal() == "accepted"
+  } else {
+    expect refusal().starts_with("{file}: {column}: ") and refusal().ends_with("on line 2")
+  }
+}
+
+test "a file that's empty, lacks a column or isn't text is refused" {
+  file = each("limits.csv", "positions.csv", "rods.csv")
+  Fs.files[file] = each(concat([""]), concat(["bay\n"]), concat([[u8(0xff), 0xfe]]))
+  expect read() fails _ and refusal().contains(file)
 }
