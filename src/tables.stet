@@ -58,6 +58,15 @@ pub type Tables {
   lashings: Map<(Int, Text), List<Rod>>,
 }
   claim every key, row in @limits { key == (row.bay, row.tier) }
+  claim every key, position in @positions { key == (position.bay, position.row) }
+  claim every key, rods in @lashings { is_lashing(rods, key.0, key.1) }
+
+// A report tells its rods apart by name, so two with one name would share a check.
+pub spec fn is_lashing(rods: [Rod], bay: Int, lashing: Str) -> Bool {
+  every i, rod in rods {
+    rod.bay == bay and rod.lashing == lashing and every j in 0..i { rods[j].name != rod.name }
+  }
+}
 
 pub type TableError =
   | unreadable(io.Error)
@@ -115,6 +124,34 @@ pub fn Tables.of(limits: [Limits], positions: [Position], rods: [Rod]) -> Tables
     every row in limits { identical(result.limits_for(row.bay, row.tier), some(row)) }
   }
 
+  claim if succeeds {
+    every position in positions {
+      identical(result.position(position.bay, position.row), some(position))
+    }
+  }
+
+  claim if succeeds {
+    every rod in rods {
+      result.rods(rod.bay, rod.lashing) is some(found) and has_row(found, rod)
+    }
+  }
+
+  // Sound tables are never refused.
+  claim if fails {
+    repeats_tier(limits) or repeats_position(positions) or repeats_rod(rods) or any rod in rods {
+      not limits.any(row => row.bay == rod.bay and row.tier == rod.tier)
+    }
+  }
+
+  // No row is made up.
+  claim if succeeds {
+    (every _, row in result.limits { has_row(limits, row) })
+      and (every _, position in result.positions { has_row(positions, position) })
+      and every _, found in result.lashings {
+        every rod in found { has_row(rods, rod) }
+      }
+  }
+
   by_tier = index_limits(limits)
   Tables {
     limits: by_tier,
@@ -123,9 +160,44 @@ pub fn Tables.of(limits: [Limits], positions: [Position], rods: [Rod]) -> Tables
   }
 }
 
+spec fn has_row<Row: Exact>(rows: [Row], row: Row) -> Bool {
+  any other in rows { identical(other, row) }
+}
+
+spec fn repeats_tier(rows: [Limits]) -> Bool {
+  any i, row in rows {
+    any j in 0..i { rows[j].bay == row.bay and rows[j].tier == row.tier }
+  }
+}
+
+spec fn repeats_position(rows: [Position]) -> Bool {
+  any i, each in rows {
+    any j in 0..i { rows[j].bay == each.bay and rows[j].row == each.row }
+  }
+}
+
+spec fn repeats_rod(rods: [Rod]) -> Bool {
+  any i, rod in rods {
+    any j in 0..i {
+      rods[j].bay == rod.bay and rods[j].lashing == rod.lashing and rods[j].name == rod.name
+    }
+  }
+}
+
 fn index_limits(rows: [Limits]) -> Map<(Int, Int), Limits> fails TableError {
+  claim if fails { repeats_tier(rows) }
+  claim if succeeds {
+    (every row in rows { identical(result.get((row.bay, row.tier)), some(row)) })
+      and every key, row in result { key == (row.bay, row.tier) and has_row(rows, row) }
+  }
+
   var index = Map<(Int, Int), Limits>()
-  for row in rows {
+  for at, row in rows {
+    invariant every each in rows[..at] { identical(index.get((each.bay, each.tier)), some(each)) }
+    invariant every key, each in index {
+      key == (each.bay, each.tier) and has_row(rows[..at], each)
+    }
+
     if index.has((row.bay, row.tier)) { fail :repeated_limits(row.bay, row.tier) }
     index[(row.bay, row.tier)] = row
   }
@@ -134,8 +206,17 @@ fn index_limits(rows: [Limits]) -> Map<(Int, Int), Limits> fails TableError {
 }
 
 fn index_positions(rows: [Position]) -> Map<(Int, Int), Position> fails TableError {
+  claim if fails { repeats_position(rows) }
+  claim if succeeds {
+    (every each in rows { identical(result.get((each.bay, each.row)), some(each)) })
+      and every key, each in result { key == (each.bay, each.row) and has_row(rows, each) }
+  }
+
   var index = Map<(Int, Int), Position>()
-  for position in rows {
+  for at, position in rows {
+    invariant every each in rows[..at] { identical(index.get((each.bay, each.row)), some(each)) }
+    invariant every key, each in index { key == (each.bay, each.row) and has_row(rows[..at], each) }
+
     key = (position.bay, position.row)
     if index.has(key) { fail :repeated_position(position.bay, position.row) }
     index[key] = position
@@ -146,8 +227,33 @@ fn index_positions(rows: [Position]) -> Map<(Int, Int), Position> fails TableErr
 
 fn index_rods(rods: [Rod], limits: Map<(Int, Int), Limits>) -> Map<(Int, Text), List<Rod>>
     fails TableError {
+  claim if succeeds {
+    every rod in rods {
+      result.get((rod.bay, rod.lashing)) is some(found) and has_row(found, rod)
+    }
+  }
+
+  claim if succeeds {
+    every key, found in result {
+      is_lashing(found, key.0, key.1) and every rod in found { has_row(rods, rod) }
+    }
+  }
+
+  claim if fails {
+    repeats_rod(rods) or any rod in rods { not limits.has((rod.bay, rod.tier)) }
+  }
+
   var index = Map<(Int, Text), List<Rod>>()
-  for rod in rods {
+  for at, rod in rods {
+    invariant every key, found in index { is_lashing(found, key.0, key.1) }
+    invariant every _, found in index {
+      every each in found { has_row(rods[..at], each) }
+    }
+
+    invariant every each in rods[..at] {
+      index.get((each.bay, each.lashing)) is some(found) and has_row(found, each)
+    }
+
     // No container could stand in that tier, so the rod would be left off without a word.
     if not limits.has((rod.bay, rod.tier)) { fail :rod_without_limits(rod.bay, rod.tier) }
 
@@ -168,15 +274,28 @@ pub fn Tables.limits_for(self, bay: Int, tier: Int) -> Limits? {
   @limits.get((bay, tier))
 }
 
-internal fn Tables.position(self, bay: Int, row: Int) -> Position? { @positions.get((bay, row)) }
+internal fn Tables.position(self, bay: Int, row: Int) -> Position? {
+  claim if result is some(position) { position.bay == bay and position.row == row }
+
+  @positions.get((bay, row))
+}
 
 // Returns the rods of one of the bay's named lashings.
 internal fn Tables.rods(self, bay: Int, lashing: Str) -> List<Rod>? {
+  claim if result is some(rods) { is_lashing(rods, bay, lashing) }
+
   @lashings.get((bay, lashing))
 }
 
 // Returns the bay's next tier above this one. Ships differ in how they number their tiers.
 internal fn Tables.tier_above(self, bay: Int, tier: Int) -> Int? {
+  claim if result is some(next) { next > tier and @limits_for(bay, next) is not none }
+  claim every other: Int {
+    if other > tier and @limits_for(bay, other) is not none {
+      result is some(next) and next <= other
+    }
+  }
+
   @limits
     .filter_map((_, row) => if row.bay == bay and row.tier > tier { row.tier } else { none })
     .min()
