@@ -1,9 +1,9 @@
 // The harms that must never happen, stated of the package's own calls. This file is only here for
 // its proofs.
 import ./lashing { Motion, Stack, Tables, solve }
-import ./src/motion { weight_kn }
+import ./src/motion { Attitude, weight_kn }
 import ./src/tables { Limits }
-import ./src/tipping { Load }
+import ./src/tipping { Load, Part }
 
 spec fn is_permitted(load: Load, row: Limits) -> Bool {
   match load.part {
@@ -25,6 +25,30 @@ pub proof fn nothing_overloaded_holds(ship: Tables, design: Motion, stacks: [Sta
           and every forces in container.cases {
             every load in forces.loads { is_permitted(load, row) }
           }
+      }
+    }
+  }
+}
+
+// A stack can't be said to hold because some part, or some attitude, was never looked at.
+pub proof fn nothing_unchecked_holds(
+  ship: Tables,
+  design: Motion,
+  stacks: [Stack],
+  attitude: Attitude,
+  part: Part,
+) {
+  require part is not :rod(_)
+
+  claim every i, report in solve(ship, design, stacks) {
+    if report.verdict() is :holds {
+      report.outcome is :solved(containers) and every given in stacks[i].containers {
+        ship.limits_for(stacks[i].bay, given.tier) is some(row) and any container in containers {
+          container.tier == given.tier and any forces in container.cases {
+            forces.attitude == attitude
+              and any load in forces.loads { load.part == part and is_permitted(load, row) }
+          }
+        }
       }
     }
   }

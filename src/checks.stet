@@ -14,11 +14,13 @@ pub fn judge(row: Limits, cases: [Forces]) -> List<Check> {
 
   claim every check in result { check.is_judged_by(row) }
   claim covers(result, cases)
+  claim every check in result { check.is_drawn_from(cases) }
 
   var worst = List<Check>()
   for forces in cases {
     for at, load in forces.loads {
       invariant every check in worst { check.is_judged_by(row) }
+      invariant every check in worst { check.is_drawn_from(cases) }
       invariant every earlier in forces.loads[..at] { has_check_for(worst, earlier) }
 
       keep_worst(edit worst, compare(row, load, forces.attitude))
@@ -80,5 +82,13 @@ pub spec fn has_check_for(checks: [Check], load: Load) -> Bool {
 pub spec fn covers(checks: [Check], cases: [Forces]) -> Bool {
   every forces in cases {
     every load in forces.loads { has_check_for(checks, load) }
+  }
+}
+
+// The force really occurs, and in the attitude that the check names.
+pub spec fn Check.is_drawn_from(self, cases: [Forces]) -> Bool {
+  any forces in cases {
+    forces.attitude == @attitude
+      and any load in forces.loads { load.part == @part and load.kn == @kn }
   }
 }

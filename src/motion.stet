@@ -31,6 +31,9 @@ pub table Pitch | sign: F64 {
 pub data Attitude { roll: Roll, pitch: Pitch }
 
 pub fn attitudes() -> List<Attitude> {
+  claim result.size == 9
+  claim every attitude: Attitude { result.has(attitude) }
+
   Roll.all.flat_map(roll => Pitch.all.map(pitch => Attitude { roll, pitch }))
 }
 

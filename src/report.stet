@@ -1,9 +1,9 @@
 // Solves one stack in every attitude, and gives it a verdict.
 import ./checks { Check }
-import ./motion { Motion, attitudes }
+import ./motion { Attitude, Motion, attitudes }
 import ./stack { Column, Level, Reason, Stack }
 import ./tables { Tables }
-import ./tipping { Forces }
+import ./tipping { Forces, has_every_part }
 
 // `checks` has the worst force on each of the container's parts. They're drawn from `cases`, which
 // has all of its forces in each attitude.
@@ -79,8 +79,11 @@ spec fn accounts_for(found: [ContainerReport], stack: Stack) -> Bool {
 
 spec fn ContainerReport.is_judged_in(self, tables: Tables, bay: Int) -> Bool {
   tables.limits_for(bay, @tier) is some(row)
-    and (every check in @checks { check.is_judged_by(row) })
+    and (every check in @checks { check.is_judged_by(row) and check.is_drawn_from(@cases) })
     and @cases.size == 9
-    and (every forces in @cases { forces.is_sound() })
+    and (every attitude: Attitude {
+      any forces in @cases { forces.attitude == attitude }
+    })
+    and (every forces in @cases { forces.is_sound() and has_every_part(forces.loads) })
     and checks.covers(@checks, @cases)
 }

@@ -42,21 +42,27 @@ pub spec fn Load.is_sound(self) -> Bool {
 }
 
 pub spec fn Forces.is_sound(self) -> Bool {
-  every load in @loads { load.is_sound() }
+  (every load in @loads { load.is_sound() }) and every foot in @feet {
+    foot.forward.is_finite() and foot.starboard.is_finite() and foot.up.is_finite()
+  }
 }
 
-spec fn has_every_corner(loads: [Load]) -> Bool {
-  every corner: Corner {
-    (any load in loads { load.part == :twistlock(corner) })
-      and any load in loads { load.part == :corner_post(corner) }
-  }
+pub spec fn has_load_on(loads: [Load], part: Part) -> Bool {
+  any load in loads { load.part == part }
+}
+
+// Every container has all of the parts, apart from rods.
+pub spec fn has_every_part(loads: [Load]) -> Bool {
+  every part: Part { part is :rod(_) or has_load_on(loads, part) }
 }
 
 // Returns the forces on each of the column's containers, from the bottom up.
 pub fn forces(column: Column, motion: Motion, attitude: Attitude) -> List<Forces> fails Reason {
   claim if succeeds { result.size == column.levels.size }
   claim if succeeds {
-    every each in result { each.is_sound() and each.attitude == attitude }
+    every each in result {
+      each.is_sound() and each.attitude == attitude and has_every_part(each.loads)
+    }
   }
 
   inertia = column.levels.map(level => {
@@ -69,6 +75,7 @@ pub fn forces(column: Column, motion: Motion, attitude: Attitude) -> List<Forces
   var found = List<Forces>(), above: Corners = [Force {}; 4], carried_kg = 0.0
   for i, level in reverse column.levels {
     invariant every each in found { each.is_sound() and each.attitude == attitude }
+    invariant every each in found { has_every_part(each.loads) }
 
     hooked = pulls.filter(pull => pull.fitted.level == i)
     body = carry(level, column.length_m, inertia[i], with_rods(above, hooked, :top))
@@ -136,7 +143,7 @@ fn carry(level: Level, length_m: F64, own: Force, top: Corners) -> Body {
 }
 
 fn list_loads(body: Body, feet: Corners, pulls: [Pull], carried_kg: F64) -> List<Load> {
-  claim has_every_corner(result)
+  claim has_every_part(result)
   claim if pulls.all(pull => pull.tension.kn() >= 0.0) {
     every load in result {
       if load.part is :rod(_) { load.kn >= 0.0 }
@@ -158,5 +165,21 @@ fn list_loads(body: Body, feet: Corners, pulls: [Pull], carried_kg: F64) -> List
     Load { part: :side_wall(side), kn: body.side_racking[Int(side)].abs() }
   })
 
-  rods + twistlocks + posts + ends + sides + [Load { part: :weight, kn: weight_kn(carried_kg) }]
+  weight = Load { part: :weight, kn: weight_kn(carried_kg) }
+  loads = rods + twistlocks + posts + ends + sides + [weight]
+
+  prove every corner: Corner { loads[pulls.size + Int(corner)].part == :twistlock(corner) }
+  prove every corner: Corner {
+    loads[pulls.size + 4 + Int(corner)].part == :corner_post(corner)
+  }
+
+  prove every end: End { loads[pulls.size + 8 + Int(end)].part == :end_frame(end) }
+  prove every side: Side { loads[pulls.size + 10 + Int(side)].part == :side_wall(side) }
+  prove loads[pulls.size + 12].part == :weight
+  prove every corner: Corner { has_load_on(loads, :twistlock(corner)) }
+  prove every corner: Corner { has_load_on(loads, :corner_post(corner)) }
+  prove every end: End { has_load_on(loads, :end_frame(end)) }
+  prove every side: Side { has_load_on(loads, :side_wall(side)) }
+
+  loads
 }
