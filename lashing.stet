@@ -70,7 +70,7 @@ pub fn solve(ship: Tables, design: Motion, stacks: [Stack]) -> List<Report> uses
   claim terminates
   claim never panics
   claim result.size == stacks.size
-  claim every i, each in result { each.answers(ship, stacks[i]) }
+  claim every i, each in result { each.answers(ship, design, stacks[i]) }
 
   stacks.map(each => report.solve_stack(ship, design, each))
 }

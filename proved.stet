@@ -1,6 +1,6 @@
 // The harms that must never happen, stated of the package's own calls. This file is only here for
 // its proofs.
-import ./lashing { Motion, Stack, Tables, solve }
+import ./lashing { ContainerReport, Motion, Stack, Tables, solve }
 import ./src/motion { Attitude, weight_kn }
 import ./src/tables { Limits }
 import ./src/tipping { Load, Part }
@@ -30,6 +30,18 @@ pub proof fn nothing_overloaded_holds(ship: Tables, design: Motion, stacks: [Sta
   }
 }
 
+spec fn is_cleared(
+  container: ContainerReport,
+  row: Limits,
+  attitude: Attitude,
+  part: Part,
+) -> Bool {
+  any forces in container.cases {
+    forces.attitude == attitude
+      and any load in forces.loads { load.part == part and is_permitted(load, row) }
+  }
+}
+
 // A stack can't be said to hold because some part, or some attitude, was never looked at.
 pub proof fn nothing_unchecked_holds(
   ship: Tables,
@@ -42,16 +54,14 @@ pub proof fn nothing_unchecked_holds(
 
   claim every i, report in solve(ship, design, stacks) {
     if report.verdict() is :holds {
-      report.outcome is :solved(containers) and every given in stacks[i].containers {
-        ship.limits_for(stacks[i].bay, given.tier) is some(row) and any container in containers {
-          container.tier == given.tier and any forces in container.cases {
-            forces.attitude == attitude
-              and any load in forces.loads { load.part == part and is_permitted(load, row) }
-          }
-        }
+      report.outcome is :solved(containers) and every container in containers {
+        ship.limits_for(stacks[i].bay, container.tier) is some(row)
+          and is_cleared(container, row, attitude, part)
       }
     }
   }
+
+  nothing_overloaded_holds(ship, design, stacks)
 }
 
 pub proof fn no_rod_pushes(ship: Tables, design: Motion, stacks: [Stack]) {

@@ -43,6 +43,8 @@ pub fn Swing.is_valid(self) -> Bool {
 }
 
 pub fn Motion.is_valid(self) -> Bool {
+  claim result == @is_sound()
+
   @roll.is_valid() and @pitch.is_valid() and @axis_m.is_finite()
 }
 
@@ -65,3 +67,14 @@ internal fn Motion.acceleration(self, attitude: Attitude, at: Point) -> Force {
 }
 
 fn Swing.frequency_squared(self) -> F64 { (tau / @period_s).powi(2) }
+
+// This is for claims. It gives the ranges again, so that a slip in `is_valid` is caught.
+pub spec fn Motion.is_sound(self) -> Bool {
+  0.0 <= @roll.degrees <= 90.0
+    and 0.0 <= @pitch.degrees <= 90.0
+    and @roll.period_s > 0.0
+    and @roll.period_s.is_finite()
+    and @pitch.period_s > 0.0
+    and @pitch.period_s.is_finite()
+    and @axis_m.is_finite()
+}

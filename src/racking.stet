@@ -17,6 +17,7 @@ pub fn tensions(column: Column, loads: [Force]) -> List<Tension> fails Reason {
   require loads.size == column.levels.size
 
   claim terminates
+  claim if fails { fails :overflow }
   claim if succeeds { result.size == column.rods.size }
   claim if succeeds {
     every tension in result { tension.kn() >= 0.0 }

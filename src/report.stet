@@ -2,7 +2,7 @@
 import ./checks { Check }
 import ./motion { Attitude, Motion, attitudes }
 import ./stack { Column, Level, Reason, Stack }
-import ./tables { Tables }
+import ./tables { Limits, Tables }
 import ./tipping { Forces, has_every_part }
 
 // `checks` has the worst force on each of the container's parts. They're drawn from `cases`, which
@@ -29,7 +29,7 @@ pub fn Report.verdict(self) -> Verdict {
 }
 
 pub fn solve_stack(tables: Tables, motion: Motion, stack: Stack) -> Report {
-  claim result.answers(tables, stack)
+  claim result.answers(tables, motion, stack)
 
   containers = solve_containers(tables, motion, stack) catch reason {
     return Report { bay: stack.bay, row: stack.row, outcome: :unsolved(reason) }
@@ -40,18 +40,37 @@ pub fn solve_stack(tables: Tables, motion: Motion, stack: Stack) -> Report {
 
 fn solve_containers(tables: Tables, motion: Motion, stack: Stack) -> List<ContainerReport>
     fails Reason {
+  claim if fails reason { is_fault(reason, tables, motion, stack) }
+  claim if succeeds { motion.is_sound() and stack.is_sound(tables) }
   claim if succeeds { accounts_for(result, stack) }
   claim if succeeds {
     every each in result { each.is_judged_in(tables, stack.bay) }
   }
 
   if not motion.is_valid() { fail :bad_motion }
-  column = Column.of(tables, stack)
+  solve_column(Column.of(tables, stack), motion)
+}
+
+fn solve_column(column: Column, motion: Motion) -> List<ContainerReport> fails Reason {
+  claim if fails { fails :overflow }
+  claim if succeeds { result.size == column.levels.size }
+  claim if succeeds {
+    every i, level in column.levels {
+      result[i].id == level.container.id
+        and result[i].tier == level.container.tier
+        and result[i].is_judged_by(level.limits)
+    }
+  }
+
   by_attitude = attitudes().map(attitude => tipping.forces(column, motion, attitude))
 
   List.filled_by(column.levels.size, i => {
     Level { container, limits, .. } = column.levels[i]
     cases = by_attitude.map(forces => forces[i])
+    prove every k, attitude in attitudes() { cases[k].attitude == attitude }
+    prove every forces in cases { forces.is_sound() and has_every_part(forces.loads) }
+    prove has_every_attitude(cases)
+
     ContainerReport {
       id: container.id,
       tier: container.tier,
@@ -63,27 +82,47 @@ fn solve_containers(tables: Tables, motion: Motion, stack: Stack) -> List<Contai
 
 // The definitions below are for claims.
 
-pub spec fn Report.answers(self, tables: Tables, stack: Stack) -> Bool {
-  @bay == stack.bay
-    and @row == stack.row
-    and if @outcome is :solved(found) {
-      accounts_for(found, stack) and every each in found { each.is_judged_in(tables, stack.bay) }
-    }
-}
-
-spec fn accounts_for(found: [ContainerReport], stack: Stack) -> Bool {
-  found.size == stack.containers.size and every container in stack.containers {
-    any each in found { each.id == container.id and each.tier == container.tier }
+pub spec fn Report.answers(self, tables: Tables, motion: Motion, stack: Stack) -> Bool {
+  @bay == stack.bay and @row == stack.row and match @outcome {
+    :unsolved(reason) => is_fault(reason, tables, motion, stack)
+    :solved(found) => motion.is_sound()
+      and stack.is_sound(tables)
+      and accounts_for(found, stack)
+      and every each in found { each.is_judged_in(tables, stack.bay) }
   }
 }
 
+// It's only tested that `:overflow` isn't given for ordinary numbers.
+spec fn is_fault(reason: Reason, tables: Tables, motion: Motion, stack: Stack) -> Bool {
+  match reason {
+    :bad_motion => not motion.is_sound()
+    :overflow => motion.is_sound() and stack.is_sound(tables)
+    else => reason.is_true_of(tables, stack)
+  }
+}
+
+spec fn accounts_for(found: [ContainerReport], stack: Stack) -> Bool {
+  found.size == stack.containers.size
+    and (every i in 1..found.size { found[i - 1].tier < found[i].tier })
+    and every container in stack.containers {
+      any each in found { each.id == container.id and each.tier == container.tier }
+    }
+}
+
 spec fn ContainerReport.is_judged_in(self, tables: Tables, bay: Int) -> Bool {
-  tables.limits_for(bay, @tier) is some(row)
-    and (every check in @checks { check.is_judged_by(row) and check.is_drawn_from(@cases) })
+  tables.limits_for(bay, @tier) is some(row) and @is_judged_by(row)
+}
+
+spec fn ContainerReport.is_judged_by(self, row: Limits) -> Bool {
+  (every check in @checks { check.is_judged_by(row) and check.is_drawn_from(@cases) })
     and @cases.size == 9
-    and (every attitude: Attitude {
-      any forces in @cases { forces.attitude == attitude }
-    })
+    and has_every_attitude(@cases)
     and (every forces in @cases { forces.is_sound() and has_every_part(forces.loads) })
     and checks.covers(@checks, @cases)
+}
+
+spec fn has_every_attitude(cases: [Forces]) -> Bool {
+  every attitude: Attitude {
+    any forces in cases { forces.attitude == attitude }
+  }
 }

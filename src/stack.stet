@@ -85,12 +85,26 @@ pub fn Column.of(tables: Tables, stack: Stack) -> Column fails Reason {
     }
   }
 
+  claim if succeeds {
+    every i in 1..result.levels.size {
+      result.levels[i - 1].container.tier < result.levels[i].container.tier
+    }
+  }
+
+  claim if succeeds { stack.is_sound(tables) }
+  claim if fails reason { reason.is_true_of(tables, stack) }
+
   position = tables.position(stack.bay, stack.row) else fail :unknown_position
   rising = stack.containers.sorted_by(each => each.tier)
   levels = stow(tables, stack.bay, position, rising)
 
   prove every container in rising {
     any level in levels { identical(level.container, container) }
+  }
+
+  prove every tier: Int { is_filled(tier, rising) == is_filled(tier, stack.containers) }
+  prove every container in stack.containers {
+    container.is_sound() and container.stands(tables, stack.bay, position, rising)
   }
 
   rods: List<Rod> = match stack.lashing {
@@ -104,13 +118,64 @@ pub fn Column.of(tables: Tables, stack: Stack) -> Column fails Reason {
 // Stands each container on the one before it.
 fn stow(tables: Tables, bay: Int, position: Position, containers: [Container]) -> List<Level>
     fails Reason {
+  proved require every i in 0..containers.size {
+    every j in 0..i { containers[j].tier <= containers[i].tier }
+  }
+
+  claim if succeeds {
+    every container in containers {
+      container.is_sound() and container.stands(tables, bay, position, containers)
+    }
+  }
+
+  claim if succeeds {
+    every i in 0..containers.size {
+      every j in 0..i { containers[j].tier < containers[i].tier }
+    }
+  }
+
+  claim if succeeds {
+    result.size == containers.size and every i, level in result {
+      identical(level.container, containers[i]) and level.has_own_row(tables, bay)
+    }
+  }
+
+  claim if fails reason {
+    reason.is_about_a_container(tables, bay, position, containers)
+  }
+
   var levels = List<Level>(), base_m = 0.0, free_tier: Int? = position.bottom_tier
   for i, container in containers {
+    invariant levels.size == i and every k, level in levels {
+      identical(level.container, containers[k]) and level.has_own_row(tables, bay)
+    }
+
+    invariant every each in containers[..i] {
+      each.is_sound() and each.stands(tables, bay, position, containers)
+    }
+
+    invariant every k in 0..i {
+      every j in 0..k { containers[j].tier < containers[k].tier }
+    }
+
+    invariant free_tier
+      == if i == 0 {
+        some(position.bottom_tier)
+      } else {
+        tables.tier_above(bay, containers[i - 1].tier)
+      }
+
     tier = container.tier
     limits = tables.limits_for(bay, tier) else fail :no_limits(tier)
     if container.flaw() is some(reason) { fail reason }
     if tier < position.bottom_tier { fail :below_base(tier) }
     if i > 0 and tier == containers[i - 1].tier { fail :repeated_tier(tier) }
+
+    // The containers are in order, so one that isn't in the free tier has left it empty.
+    prove free_tier is some(free)
+      and free <= tier
+      and is_slot(free, tables, bay, position)
+      and (free == tier or not is_filled(free, containers))
     if free_tier != tier { fail :nothing_below(tier) }
 
     centre = Point {
@@ -130,6 +195,10 @@ fn stow(tables: Tables, bay: Int, position: Position, containers: [Container]) -
 fn fit_all(rods: [Rod], levels: [Level]) -> List<FittedRod> fails Reason {
   claim if succeeds {
     every fitted in result { fitted.level < levels.size }
+  }
+
+  claim if fails reason {
+    reason is :rod_has_no_length(name) and rods.any(rod => rod.name == name)
   }
 
   rods.filter_map(rod => {
@@ -176,4 +245,85 @@ internal fn Container.centre_m(self) -> F64 { @centre_of_gravity * @height_m }
 
 internal fn Container.racking_kn_per_m(self, end: End) -> F64 {
   if end == @doors { @door_end_kn_per_m } else { @closed_end_kn_per_m }
+}
+
+// The definitions below are for claims. They give each rule again, so that a slip above is caught.
+
+spec fn is_above_0(number: F64) -> Bool { number.is_finite() and 0.0 < number }
+
+spec fn Container.is_sound(self) -> Bool {
+  @weight_kg > 0
+    and is_above_0(@height_m)
+    and 0.0 <= @centre_of_gravity <= 1.0
+    and is_above_0(@door_end_kn_per_m)
+    and is_above_0(@closed_end_kn_per_m)
+}
+
+spec fn is_slot(tier: Int, tables: Tables, bay: Int, position: Position) -> Bool {
+  tier == position.bottom_tier
+    or (tier > position.bottom_tier and tables.limits_for(bay, tier) is not none)
+}
+
+spec fn is_filled(tier: Int, containers: [Container]) -> Bool {
+  any container in containers { container.tier == tier }
+}
+
+// It's in a slot that has limits, and every slot below it is filled.
+spec fn Container.stands(
+  self,
+  tables: Tables,
+  bay: Int,
+  position: Position,
+  containers: [Container],
+) -> Bool {
+  tables.limits_for(bay, @tier) is not none and @tier >= position.bottom_tier and every lower: Int {
+    if lower < @tier and is_slot(lower, tables, bay, position) { is_filled(lower, containers) }
+  }
+}
+
+pub spec fn Stack.is_sound(self, tables: Tables) -> Bool {
+  tables.position(@bay, @row) is some(position)
+    and (if @lashing is some(name) { tables.rods(@bay, name) is not none })
+    and every container in @containers {
+      container.is_sound() and container.stands(tables, @bay, position, @containers)
+    }
+}
+
+// The stack really has this fault. It takes arithmetic to tell that a rod has no length, so that
+// one need only name a rod of the stack's own lashing.
+pub spec fn Reason.is_true_of(self, tables: Tables, stack: Stack) -> Bool {
+  match self {
+    :unknown_position => tables.position(stack.bay, stack.row) is none
+    :unknown_lashing(name) => stack.lashing == name and tables.rods(stack.bay, name) is none
+    :rod_has_no_length(name) => stack.lashing is some(lashing)
+      and tables.rods(stack.bay, lashing) is some(rods)
+      and rods.any(rod => rod.name == name)
+    else => tables.position(stack.bay, stack.row) is some(position)
+      and @is_about_a_container(tables, stack.bay, position, stack.containers)
+  }
+}
+
+spec fn Reason.is_about_a_container(
+  self,
+  tables: Tables,
+  bay: Int,
+  position: Position,
+  containers: [Container],
+) -> Bool {
+  any box in containers {
+    match self {
+      :no_limits(tier) => box.tier == tier and tables.limits_for(bay, tier) is none
+      :bad_weight(tier) => box.tier == tier and box.weight_kg <= 0
+      :bad_height(tier) => box.tier == tier and not is_above_0(box.height_m)
+      :bad_centre_of_gravity(tier) => box.tier == tier and not (0.0 <= box.centre_of_gravity <= 1.0)
+      :bad_stiffness(tier) => box.tier == tier
+        and not (is_above_0(box.door_end_kn_per_m) and is_above_0(box.closed_end_kn_per_m))
+      :below_base(tier) => box.tier == tier and tier < position.bottom_tier
+      :repeated_tier(tier) => box.tier == tier and containers.count(each => each.tier == tier) > 1
+      :nothing_below(tier) => box.tier == tier and any lower: Int {
+        lower < tier and is_slot(lower, tables, bay, position) and not is_filled(lower, containers)
+      }
+      else => false
+    }
+  }
 }

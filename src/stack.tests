@@ -68,6 +68,20 @@ test "a container with an impossible number is refused" {
   expect refusal(amidships(none, [container])) == reason
 }
 
+test "a container is accepted up to the very edge of each range, and no further" {
+  (container, reason) = each<(Container, Reason?)>(
+    (Container { ..box(82), centre_of_gravity: 0.0 }, none),
+    (Container { ..box(82), centre_of_gravity: 1.0 }, none),
+    (Container { ..box(82), centre_of_gravity: -1e-9 }, :bad_centre_of_gravity(82)),
+    (Container { ..box(82), centre_of_gravity: 1.0 + 1e-9 }, :bad_centre_of_gravity(82)),
+    (Container { ..box(82), door_end_kn_per_m: 1e-9, closed_end_kn_per_m: 1e-9 }, none),
+    (Container { ..box(82), door_end_kn_per_m: 0.0 }, :bad_stiffness(82)),
+    (Container { ..box(82), closed_end_kn_per_m: 0.0 }, :bad_stiffness(82)),
+    (Container { ..box(82), weight_kg: 1, height_m: 1e-9 }, none),
+  )
+  expect refusal(amidships(none, [container])) == reason
+}
+
 test "a stack on a pedestal starts at its own bottom tier" {
   demo = ship()
   limits = [82, 84].filter_map(tier => demo.limits_for(22, tier))

@@ -58,6 +58,7 @@ pub spec fn has_every_part(loads: [Load]) -> Bool {
 
 // Returns the forces on each of the column's containers, from the bottom up.
 pub fn forces(column: Column, motion: Motion, attitude: Attitude) -> List<Forces> fails Reason {
+  claim if fails { fails :overflow }
   claim if succeeds { result.size == column.levels.size }
   claim if succeeds {
     every each in result {
