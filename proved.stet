@@ -1,9 +1,9 @@
 // The harms that must never happen, stated of the package's own calls. This file is only here for
 // its proofs.
-import ./lashing { ContainerReport, Motion, Stack, Tables, solve }
+import ./lashing { ContainerReport, Motion, Report, Stack, Tables, solve }
 import ./src/motion { Attitude, weight_kn }
 import ./src/tables { Limits }
-import ./src/tipping { Load, Part }
+import ./src/tipping { Load, Part, has_load_on }
 
 spec fn is_permitted(load: Load, row: Limits) -> Bool {
   match load.part {
@@ -30,6 +30,13 @@ pub proof fn nothing_overloaded_holds(ship: Tables, design: Motion, stacks: [Sta
   }
 }
 
+// A container has every part but the rods, and of those it has the ones in its stack's lashing.
+spec fn has_part(ship: Tables, stack: Stack, tier: Int, part: Part) -> Bool {
+  if part is :rod(name) {
+    any rod in stack.own_rods(ship) { rod.tier == tier and rod.name == name }
+  }
+}
+
 spec fn is_cleared(
   container: ContainerReport,
   row: Limits,
@@ -50,18 +57,53 @@ pub proof fn nothing_unchecked_holds(
   attitude: Attitude,
   part: Part,
 ) {
-  require part is not :rod(_)
-
   claim every i, report in solve(ship, design, stacks) {
     if report.verdict() is :holds {
       report.outcome is :solved(containers) and every container in containers {
         ship.limits_for(stacks[i].bay, container.tier) is some(row)
-          and is_cleared(container, row, attitude, part)
+          and if has_part(ship, stacks[i], container.tier, part) {
+            is_cleared(container, row, attitude, part)
+          }
       }
+    }
+  } by {
+    clears_each(report, ship, design, stacks[i], attitude, part)
+  }
+}
+
+proof fn clears_each(
+  report: Report,
+  ship: Tables,
+  design: Motion,
+  stack: Stack,
+  attitude: Attitude,
+  part: Part,
+) {
+  require report.answers(ship, design, stack), report.verdict() is :holds
+
+  claim report.outcome is :solved(containers) and every container in containers {
+    ship.limits_for(stack.bay, container.tier) is some(row)
+      and if has_part(ship, stack, container.tier, part) {
+        is_cleared(container, row, attitude, part)
+      }
+  }
+
+  :solved(found) = report.outcome else return
+  prove every container in found {
+    ship.limits_for(stack.bay, container.tier) is some(row) and every forces in container.cases {
+      every load in forces.loads { is_permitted(load, row) }
     }
   }
 
-  nothing_overloaded_holds(ship, design, stacks)
+  prove every container in found {
+    if has_part(ship, stack, container.tier, part) {
+      every forces in container.cases { has_load_on(forces.loads, part) }
+    }
+  }
+
+  prove every container in found {
+    any forces in container.cases { forces.attitude == attitude }
+  }
 }
 
 pub proof fn no_rod_pushes(ship: Tables, design: Motion, stacks: [Stack]) {

@@ -2,8 +2,8 @@
 import ./checks { Check }
 import ./motion { Attitude, Motion, attitudes }
 import ./stack { Column, Level, Reason, Stack }
-import ./tables { Limits, Tables }
-import ./tipping { Forces, has_every_part }
+import ./tables { Limits, Rod, Tables }
+import ./tipping { Forces, has_every_part, has_load_on, has_own_rods }
 
 // `checks` has the worst force on each of the container's parts. They're drawn from `cases`, which
 // has all of its forces in each attitude.
@@ -47,8 +47,28 @@ fn solve_containers(tables: Tables, motion: Motion, stack: Stack) -> List<Contai
     every each in result { each.is_judged_in(tables, stack.bay) }
   }
 
+  claim if succeeds { is_worked_out_from(result, tables, motion, stack) }
+  claim if succeeds {
+    every each in result { each.has_rods(stack.own_rods(tables)) }
+  }
+
   if not motion.is_valid() { fail :bad_motion }
-  solve_column(Column.of(tables, stack), motion)
+  column = Column.of(tables, stack)
+  containers = solve_column(column, motion)
+
+  prove every fitted in column.rods {
+    every i, each in containers { (fitted.level == i) == (fitted.rod.tier == each.tier) }
+  }
+
+  prove every each in containers {
+    every rod in stack.own_rods(tables) {
+      if rod.tier == each.tier {
+        any fitted in column.rods { identical(fitted.rod, rod) }
+      }
+    }
+  }
+
+  containers
 }
 
 fn solve_column(column: Column, motion: Motion) -> List<ContainerReport> fails Reason {
@@ -62,6 +82,16 @@ fn solve_column(column: Column, motion: Motion) -> List<ContainerReport> fails R
     }
   }
 
+  claim if succeeds {
+    every i, each in result {
+      every forces in each.cases { has_own_rods(forces.loads, column, i) }
+    }
+  }
+
+  claim if succeeds {
+    every i, each in result { are_forces_on(each.cases, column, motion, i) }
+  }
+
   by_attitude = attitudes().map(attitude => tipping.forces(column, motion, attitude))
 
   List.filled_by(column.levels.size, i => {
@@ -70,6 +100,8 @@ fn solve_column(column: Column, motion: Motion) -> List<ContainerReport> fails R
     prove every k, attitude in attitudes() { cases[k].attitude == attitude }
     prove every forces in cases { forces.is_sound() and has_every_part(forces.loads) }
     prove has_every_attitude(cases)
+    prove every forces in cases { has_own_rods(forces.loads, column, i) }
+    prove are_forces_on(cases, column, motion, i)
 
     ContainerReport {
       id: container.id,
@@ -88,12 +120,16 @@ pub spec fn Report.answers(self, tables: Tables, motion: Motion, stack: Stack) -
     :solved(found) => motion.is_sound()
       and stack.is_sound(tables)
       and accounts_for(found, stack)
+      and is_worked_out_from(found, tables, motion, stack)
+      and (every each in found { each.has_rods(stack.own_rods(tables)) })
       and every each in found { each.is_judged_in(tables, stack.bay) }
   }
 }
 
 // It's only tested that `:overflow` isn't given for ordinary numbers.
 spec fn is_fault(reason: Reason, tables: Tables, motion: Motion, stack: Stack) -> Bool {
+  opaque
+
   match reason {
     :bad_motion => not motion.is_sound()
     :overflow => motion.is_sound() and stack.is_sound(tables)
@@ -124,5 +160,41 @@ spec fn ContainerReport.is_judged_by(self, row: Limits) -> Bool {
 spec fn has_every_attitude(cases: [Forces]) -> Bool {
   every attitude: Attitude {
     any forces in cases { forces.attitude == attitude }
+  }
+}
+
+// Each case has a force for each of these rods that's in the container's tier, and for no other.
+spec fn ContainerReport.has_rods(self, rods: [Rod]) -> Bool {
+  every forces in @cases {
+    (every rod in rods {
+      if rod.tier == @tier { has_load_on(forces.loads, :rod(rod.name)) }
+    })
+      and every load in forces.loads {
+        if load.part is :rod(name) {
+          any rod in rods { rod.tier == @tier and rod.name == name }
+        }
+      }
+  }
+}
+
+// A report doesn't show the stack's position, so this says where its forces came from.
+spec fn is_worked_out_from(
+  found: [ContainerReport],
+  tables: Tables,
+  motion: Motion,
+  stack: Stack,
+) -> Bool {
+  opaque
+
+  Column.of(tables, stack) returns column
+    and column.is_set_up_from(tables, stack)
+    and every i, each in found { are_forces_on(each.cases, column, motion, i) }
+}
+
+spec fn are_forces_on(cases: [Forces], column: Column, motion: Motion, level: Int) -> Bool {
+  every each in cases {
+    tipping.forces(column, motion, each.attitude) returns all
+      and 0 <= level < all.size
+      and identical(each, all[level])
   }
 }

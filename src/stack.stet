@@ -86,11 +86,12 @@ pub fn Column.of(tables: Tables, stack: Stack) -> Column fails Reason {
   }
 
   claim if succeeds {
-    every i in 1..result.levels.size {
-      result.levels[i - 1].container.tier < result.levels[i].container.tier
+    every i, level in result.levels {
+      every j in 0..i { result.levels[j].container.tier < level.container.tier }
     }
   }
 
+  claim if succeeds { result.is_set_up_from(tables, stack) }
   claim if succeeds { stack.is_sound(tables) }
   claim if fails reason { reason.is_true_of(tables, stack) }
 
@@ -140,6 +141,7 @@ fn stow(tables: Tables, bay: Int, position: Position, containers: [Container]) -
     }
   }
 
+  claim if succeeds { stand_at(result, position) }
   claim if fails reason {
     reason.is_about_a_container(tables, bay, position, containers)
   }
@@ -150,6 +152,7 @@ fn stow(tables: Tables, bay: Int, position: Position, containers: [Container]) -
       identical(level.container, containers[k]) and level.has_own_row(tables, bay)
     }
 
+    invariant stand_at(levels, position) and identical(base_m, top_of(levels, i))
     invariant every each in containers[..i] {
       each.is_sound() and each.stands(tables, bay, position, containers)
     }
@@ -196,6 +199,8 @@ fn fit_all(rods: [Rod], levels: [Level]) -> List<FittedRod> fails Reason {
   claim if succeeds {
     every fitted in result { fitted.level < levels.size }
   }
+
+  claim if succeeds { are_fitted(result, rods, levels) }
 
   claim if fails reason {
     reason is :rod_has_no_length(name) and rods.any(rod => rod.name == name)
@@ -282,6 +287,8 @@ spec fn Container.stands(
 }
 
 pub spec fn Stack.is_sound(self, tables: Tables) -> Bool {
+  opaque
+
   tables.position(@bay, @row) is some(position)
     and (if @lashing is some(name) { tables.rods(@bay, name) is not none })
     and every container in @containers {
@@ -326,4 +333,56 @@ spec fn Reason.is_about_a_container(
       else => false
     }
   }
+}
+
+// Its place and its rods are those of the stack's own bay, row and lashing.
+pub spec fn Column.is_set_up_from(self, tables: Tables, stack: Stack) -> Bool {
+  tables.position(stack.bay, stack.row) is some(position)
+    and position.bay == stack.bay
+    and position.row == stack.row
+    and identical(@length_m, position.length_m)
+    and stand_at(@levels, position)
+    and are_fitted(@rods, stack.own_rods(tables), @levels)
+}
+
+pub spec fn Stack.own_rods(self, tables: Tables) -> [Rod] {
+  claim every rod in result { rod.bay == @bay and @lashing == rod.lashing }
+
+  if @lashing is some(name) and tables.rods(@bay, name) is some(rods) { rods } else { [] }
+}
+
+spec fn top_of(levels: [Level], count: Int) -> F64 {
+  if 0 < count <= levels.size {
+    levels[count - 1].base_m + levels[count - 1].container.height_m
+  } else {
+    0.0
+  }
+}
+
+spec fn stand_at(levels: [Level], position: Position) -> Bool {
+  every i, level in levels {
+    identical(level.base_m, top_of(levels, i))
+      and identical(level.centre.forward_m, position.forward_m)
+      and identical(level.centre.starboard_m, position.starboard_m)
+      and identical(
+        level.centre.above_keel_m,
+        position.above_keel_m
+          + level.base_m
+          + level.container.centre_of_gravity * level.container.height_m,
+      )
+  }
+}
+
+// Each of these rods whose tier has a container is hooked to that container, and no other rod is.
+spec fn are_fitted(fitted: [FittedRod], rods: [Rod], levels: [Level]) -> Bool {
+  (every each in fitted {
+    each.level < levels.size
+      and levels[each.level].container.tier == each.rod.tier
+      and any rod in rods { identical(rod, each.rod) }
+  })
+    and every rod in rods {
+      if levels.any(level => level.container.tier == rod.tier) {
+        any each in fitted { identical(each.rod, rod) }
+      }
+    }
 }

@@ -56,6 +56,17 @@ pub spec fn has_every_part(loads: [Load]) -> Bool {
   every part: Part { part is :rod(_) or has_load_on(loads, part) }
 }
 
+pub spec fn has_own_rods(loads: [Load], column: Column, level: Int) -> Bool {
+  (every fitted in column.rods {
+    if fitted.level == level { has_load_on(loads, :rod(fitted.rod.name)) }
+  })
+    and every load in loads {
+      if load.part is :rod(name) {
+        any fitted in column.rods { fitted.level == level and fitted.rod.name == name }
+      }
+    }
+}
+
 // Returns the forces on each of the column's containers, from the bottom up.
 pub fn forces(column: Column, motion: Motion, attitude: Attitude) -> List<Forces> fails Reason {
   claim if fails { fails :overflow }
@@ -64,6 +75,10 @@ pub fn forces(column: Column, motion: Motion, attitude: Attitude) -> List<Forces
     every each in result {
       each.is_sound() and each.attitude == attitude and has_every_part(each.loads)
     }
+  }
+
+  claim if succeeds {
+    every i, each in result { has_own_rods(each.loads, column, i) }
   }
 
   inertia = column.levels.map(level => {
@@ -77,6 +92,10 @@ pub fn forces(column: Column, motion: Motion, attitude: Attitude) -> List<Forces
   for i, level in reverse column.levels {
     invariant every each in found { each.is_sound() and each.attitude == attitude }
     invariant every each in found { has_every_part(each.loads) }
+    invariant found.size == column.levels.size - i
+    invariant every k, each in found {
+      has_own_rods(each.loads, column, column.levels.size - 1 - k)
+    }
 
     hooked = pulls.filter(pull => pull.fitted.level == i)
     body = carry(level, column.length_m, inertia[i], with_rods(above, hooked, :top))
@@ -84,6 +103,14 @@ pub fn forces(column: Column, motion: Motion, attitude: Attitude) -> List<Forces
     carried_kg += F64(level.container.weight_kg)
 
     loads = list_loads(body, feet, hooked, carried_kg)
+    prove every k, fitted in column.rods {
+      if fitted.level == i {
+        any pull in hooked { identical(pull, pulls[k]) }
+      }
+    }
+
+    prove has_own_rods(loads, column, i)
+
     if not (feet.all(foot => foot.is_finite()) and loads.all(load => load.kn.is_finite())) {
       fail :overflow
     }
@@ -145,6 +172,13 @@ fn carry(level: Level, length_m: F64, own: Force, top: Corners) -> Body {
 
 fn list_loads(body: Body, feet: Corners, pulls: [Pull], carried_kg: F64) -> List<Load> {
   claim has_every_part(result)
+  claim every pull in pulls { has_load_on(result, :rod(pull.fitted.rod.name)) }
+  claim every load in result {
+    if load.part is :rod(name) {
+      any pull in pulls { pull.fitted.rod.name == name }
+    }
+  }
+
   claim if pulls.all(pull => pull.tension.kn() >= 0.0) {
     every load in result {
       if load.part is :rod(_) { load.kn >= 0.0 }
