@@ -49,11 +49,13 @@ fn drop_pushing(rods: [Tension]) -> List<Tension> {
 }
 
 // Solves the stack as if each rod that's still taut could push as well as pull.
-fn solve(column: Column, loads: [Force], rods: [Tension]) -> List<Tension> {
+fn solve(column: Column, loads: [Force], rods: [Tension]) -> List<Tension> fails Reason {
   require loads.size == column.levels.size, rods.size == column.rods.size
 
-  claim result.size == rods.size
-  claim every i, rod in rods { (result[i] is :slack) == (rod is :slack) }
+  claim if succeeds { result.size == rods.size }
+  claim if succeeds {
+    every i, rod in rods { (result[i] is :slack) == (rod is :slack) }
+  }
 
   fore = sway(column, loads, rods, :fore)
   aft = sway(column, loads, rods, :aft)
@@ -71,10 +73,10 @@ fn solve(column: Column, loads: [Force], rods: [Tension]) -> List<Tension> {
 }
 
 // Returns how far each joint of one end moves to starboard, in metres.
-fn sway(column: Column, loads: [Force], rods: [Tension], end: End) -> List<F64> {
+fn sway(column: Column, loads: [Force], rods: [Tension], end: End) -> List<F64> fails Reason {
   require loads.size == column.levels.size, rods.size == column.rods.size
 
-  claim result.size == column.levels.size + 1
+  claim if succeeds { result.size == column.levels.size + 1 }
 
   // Each end takes half of a container's load, and splits it between its top and its bottom.
   var push = List.filled(column.levels.size + 1, 0.0)
@@ -93,6 +95,9 @@ fn sway(column: Column, loads: [Force], rods: [Tension], end: End) -> List<F64> 
   // Going down, all that's above a joint is replaced by one more push and one more spring on it.
   for i, level in reverse column.levels {
     frame = level.container.racking_kn_per_m(end)
+
+    // Dividing by infinity would give a sway of 0, and so no tension in the stiffest rods.
+    if not (frame + hold[i + 1]).is_finite() { fail :overflow }
     passed_down = frame / (frame + hold[i + 1])
     push[i] += push[i + 1] * passed_down
     hold[i] += hold[i + 1] * passed_down

@@ -66,3 +66,12 @@ test "a load that isn't finite is never taken for a slack rod" {
   kn = each(F64.nan(), F64.infinity(), -F64.infinity())
   expect pushed([cross_rod(82, :aft_port)], [kn]) fails :overflow
 }
+
+test "rods whose stiffnesses add up to more than a float holds aren't said to carry nothing" {
+  level = Rod { ..cross_rod(82, :aft_port), anchor_starboard_m: 0.0, anchor_up_m: 2.6 }
+  rods = ["a", "b", "c"].map(name => Rod { ..level, name, stiffness_kn: 1e308 })
+  expect pushed(rods, [-200.0]) fails :overflow
+
+  // One alone is rigid, and takes all that reaches the top of its end.
+  expect pushed(rods[..1], [-200.0])[0].kn().is_near(45.0, 1e-9)
+}
