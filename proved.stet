@@ -27,6 +27,18 @@ pub proof fn nothing_overloaded_holds(ship: Tables, design: Motion, stacks: [Sta
           }
       }
     }
+  } by {
+    permits_each(report, ship, design, stacks[i])
+  }
+}
+
+proof fn permits_each(report: Report, ship: Tables, design: Motion, stack: Stack) {
+  require report.answers(ship, design, stack), report.verdict() is :holds
+
+  claim report.outcome is :solved(containers) and every container in containers {
+    ship.limits_for(stack.bay, container.tier) is some(row) and every forces in container.cases {
+      every load in forces.loads { is_permitted(load, row) }
+    }
   }
 }
 
@@ -88,13 +100,8 @@ proof fn clears_each(
       }
   }
 
+  permits_each(report, ship, design, stack)
   :solved(found) = report.outcome else return
-  prove every container in found {
-    ship.limits_for(stack.bay, container.tier) is some(row) and every forces in container.cases {
-      every load in forces.loads { is_permitted(load, row) }
-    }
-  }
-
   prove every container in found {
     if has_part(ship, stack, container.tier, part) {
       every forces in container.cases { has_load_on(forces.loads, part) }

@@ -4,7 +4,12 @@ import ./force { Force }
 
 const gravity = 9.81  // m/s²
 
-pub fn weight_kn(kg: F64) -> F64 { kg / 1000.0 * gravity }
+pub fn weight_kn(kg: F64) -> F64 {
+  // The claims on limits call this too, so they'd share a slip in it.
+  claim if 0.0 <= kg <= 1e9 { (result - kg * 0.00981).abs() <= 1e-8 }
+
+  kg / 1000.0 * gravity
+}
 
 // A harmonic swing, to this many degrees on either side of level.
 pub data Swing { degrees: F64, period_s: F64 }

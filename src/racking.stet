@@ -9,6 +9,11 @@ import ./stack { Column, FittedRod, Reason }
 pub type Tension = taut(kn: F64) | slack
 
 pub fn Tension.kn(self) -> F64 {
+  claim match self {
+    :taut(kn) => identical(result, kn)
+    :slack => result == 0.0
+  }
+
   if self is :taut(kn) { kn } else { 0.0 }
 }
 
@@ -23,21 +28,40 @@ pub fn tensions(column: Column, loads: [Force]) -> List<Tension> fails Reason {
     every tension in result { tension.kn() >= 0.0 }
   }
 
+  // Every rod is tried at first. Each later solving is without just those that were slack in the
+  // one before, or pushed, so none is added back. The answer is the last solving's.
+  claim before solve(_, _, tried) {
+    if solve called {
+      last solve returned earlier and drops_pushing(earlier, tried)
+    } else {
+      every rod in tried { rod is not :slack }
+    }
+  }
+
+  claim if succeeds { last solve returned answer and identical(answer, result) }
+
   var rods = List.filled(column.rods.size, Tension.taut(0.0))
   loop {
     decreases rods.count(rod => rod is not :slack)
+    invariant if solve called {
+      last solve returned earlier and drops_pushing(earlier, rods)
+    } else {
+      every rod in rods { rod is not :slack }
+    }
 
     solved = solve(column, loads, rods)
     if solved.any(rod => not rod.kn().is_finite()) { fail :overflow }
     if solved.all(rod => rod.kn() >= 0.0) { return solved }
-    next = drop_pushing(solved)
+    rods = drop_pushing(solved)
+  }
+}
 
-    // A rod that has been dropped is never added back.
-    prove every i, rod in rods {
-      if rod is :slack { next[i] is :slack }
+spec fn drops_pushing(earlier: [Tension], later: [Tension]) -> Bool {
+  later.size == earlier.size and every i, rod in earlier {
+    (later[i] is :slack) == match rod {
+      :slack => true
+      :taut(kn) => kn < 0.0
     }
-
-    rods = next
   }
 }
 
