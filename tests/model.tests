@@ -9,7 +9,14 @@ import math { pi }
 
 type Percent = Int where 0 <= it <= 100
 
-data BoxPlan { weight: Percent, height: Percent, centre: Percent, doors_fore: Bool }
+data BoxPlan {
+  weight: Percent,
+  height: Percent,
+  centre: Percent,
+  doors_fore: Bool,
+  door_end: Percent,
+  closed_end: Percent,
+}
 
 data RodPlan {
   level: Percent,
@@ -24,8 +31,12 @@ data SeaPlan {
   roll: Percent,
   roll_period: Percent,
   pitch: Percent,
+  pitch_period: Percent,
+  axis: Percent,
   forward: Percent,
   starboard: Percent,
+  deck: Percent,
+  length: Percent,
 }
 
 type Boxes = List<BoxPlan> where 1 <= it.size <= 8
@@ -35,16 +46,20 @@ data World { motion: Motion, position: Position, boxes: List<Container>, rods: L
 
 fn between(low: F64, high: F64, share: Percent) -> F64 { low + (high - low) * F64(share) / 100.0 }
 
-// Tiers are numbered from 0, so that a tier is also an index.
-fn world(sea: SeaPlan, boxes: [BoxPlan], rods: [RodPlan]) -> World {
+// Tiers are numbered from 0, so that a tier is also an index. By default, the axes are never so far
+// above a container that the roll throws it the other way from the rest (NOTES.md, question 5).
+fn world(sea: SeaPlan, boxes: [BoxPlan], rods: [RodPlan], highest_axis_m: F64 = 25.0) -> World {
   World {
     motion: Motion {
       roll: Swing {
         degrees: between(35.0, 0.0, sea.roll),
         period_s: between(8.0, 35.0, sea.roll_period),
       },
-      pitch: Swing { degrees: between(9.0, 0.0, sea.pitch), period_s: 11.0 },
-      axis_m: 12.0,
+      pitch: Swing {
+        degrees: between(9.0, 0.0, sea.pitch),
+        period_s: between(5.0, 20.0, sea.pitch_period),
+      },
+      axis_m: between(highest_axis_m, 2.0, sea.axis),
     },
     position: Position {
       bay: 1,
@@ -52,16 +67,18 @@ fn world(sea: SeaPlan, boxes: [BoxPlan], rods: [RodPlan]) -> World {
       bottom_tier: 0,
       forward_m: between(-180.0, 180.0, sea.forward),
       starboard_m: between(-28.0, 28.0, sea.starboard),
-      above_keel_m: 25.0,
-      length_m: 5.853,
+      above_keel_m: between(35.0, 15.0, sea.deck),
+      length_m: between(5.853, 13.513, sea.length),
     },
     boxes: List.filled_by(boxes.size, tier => Container {
       id: "{tier}",
       tier,
       weight_kg: 2_000 + 300 * boxes[tier].weight,
       height_m: between(2.9, 1.3, boxes[tier].height),
-      centre_of_gravity: between(0.7, 0.2, boxes[tier].centre),
+      centre_of_gravity: between(1.0, 0.0, boxes[tier].centre),
       doors: if boxes[tier].doors_fore { :fore } else { :aft },
+      door_end_kn_per_m: between(1_000.0, 8_000.0, boxes[tier].door_end),
+      closed_end_kn_per_m: between(20_000.0, 4_000.0, boxes[tier].closed_end),
     }),
     rods: List.filled_by(rods.size, i => Rod {
       bay: 1,
@@ -183,7 +200,12 @@ fn World.tensions(self, own: [Push], end: F64, rods: [Rod]) -> List<F64> {
   for taut in 0..(1 << rods.size) {
     var rows = List.filled(n + 1, List.filled(n + 2, 0.0))
     for i, box in @boxes {
-      frame = if (box.doors is :fore) == (end > 0.0) { 3_700.0 } else { 15_700.0 }
+      frame = if (box.doors is :fore) == (end > 0.0) {
+        box.door_end_kn_per_m
+      } else {
+        box.closed_end_kn_per_m
+      }
+
       for (near, far, share) in [
         (i, i + 1, 1.0 - box.centre_of_gravity),
         (i + 1, i, box.centre_of_gravity),
@@ -323,7 +345,7 @@ test "the deck and the rods take all that the sea puts on a stack" (
   boxes: Boxes,
   rods: Rods,
 ) {
-  case = world(sea, boxes, rods)
+  case = world(sea, boxes, rods, each(25.0, 60.0))
   containers = case.solve()
   for i, bottom in containers[0].cases {
     // The sums are of the forces along x, y and z, and of the moments about x, y and z.
@@ -351,6 +373,27 @@ test "the deck and the rods take all that the sea puts on a stack" (
     }
 
     expect sums.all(sum => sum.abs() < 1e-6)
+  }
+}
+
+test "a rod is called slack just if the stack has swayed toward its anchor" (
+  sea: SeaPlan,
+  boxes: Boxes,
+  rods: Rods,
+) {
+  case = world(sea, boxes, rods)
+  for container in case.solve() {
+    for forces in container.cases {
+      sway = case.inertia(forces.attitude, case.boxes[0]).fy
+      toward = case.rods.filter(rod => {
+        rod.tier == container.tier and joint(rod) > 0 and case.line(rod).0.fy * sway > 0.0
+      })
+
+      // With its centre of gravity on the deck, a lone container doesn't sway at all.
+      is_still = case.boxes is [only] and only.centre_of_gravity == 0.0
+      expect forces.slack_rods == if is_still { [] } else { toward.map(rod => rod.name) }
+      expect toward.all(rod => tension(forces, rod) == 0.0)
+    }
   }
 }
 
