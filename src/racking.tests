@@ -75,3 +75,10 @@ test "rods whose stiffnesses add up to more than a float holds aren't said to ca
   // One alone is rigid, and takes all that reaches the top of its end.
   expect pushed(rods[..1], [-200.0])[0].kn().is_near(45.0, 1e-9)
 }
+
+test "a hundred thin rods share what one thick rod would take" {
+  thick = cross_rod(84, :aft_starboard)
+  thin = List.filled_by(100, i => Rod { ..thick, name: "{i}", stiffness_kn: 500.0 })
+  whole = pushed([thick], [200.0, 200.0])[0].kn()
+  expect pushed(thin, [200.0, 200.0]).count(rod => rod.kn().is_near(whole / 100.0, 1e-9)) == 100
+}

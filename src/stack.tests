@@ -33,6 +33,25 @@ test "a rod's length and slope come from the heights of the containers" {
   )
 }
 
+test "a rod anchored at its own casting is refused, even if the heights don't add up exactly" {
+  stub = Rod {
+    bay: 22,
+    lashing: "stub",
+    name: "short",
+    tier: 84,
+    casting: :top,
+    corner: :fore_starboard,
+    anchor_starboard_m: width_m / 2.0,
+    anchor_up_m: 5.3,
+    stiffness_kn: 50_000.0,
+  }
+
+  expect 2.6 + 2.7 != 5.3
+  stack = amidships("stub", [box(82), Container { ..box(84), height_m: 2.7 }])
+  expect refusal(stack, ship([stub])) == :rod_has_no_length("short")
+  expect refusal(stack, ship([Rod { ..stub, anchor_up_m: 5.299 }])) is none
+}
+
 test "a rod is only fitted if its tier has a container" {
   (containers, rods) = each((0, 0), (1, 0), (2, 4), (3, 8))
   stack = amidships("bridge", List.filled_by(containers, i => box(82 + 2 * i)))
@@ -89,4 +108,22 @@ test "a stack on a pedestal starts at its own bottom tier" {
   tables = Tables.of(limits, [Position { ..centreline, bottom_tier: 84 }], [])
   expect refusal(amidships(none, [box(84)]), tables) is none
   expect refusal(amidships(none, [box(82), box(84)]), tables) == :below_base(82)
+}
+
+fn wording(reason: Reason) -> Text { "{reason}" }
+
+test wording {
+  :bad_motion                 => "the motion needs angles of 0 to 90 degrees, periods above 0 and a finite axis"
+  :unknown_position           => "positions.csv doesn't have this bay and row"
+  :unknown_lashing("bridge")  => "rods.csv has no lashing called bridge in this bay"
+  :no_limits(84)              => "limits.csv doesn't have tier 84 of this bay"
+  :bad_weight(84)             => "the container in tier 84 needs a weight above 0"
+  :bad_height(84)             => "the container in tier 84 needs a height above 0"
+  :bad_centre_of_gravity(84)  => "the container in tier 84 has its centre of gravity outside it"
+  :bad_stiffness(84)          => "the container in tier 84 needs a stiffness above 0 at each end"
+  :below_base(84)             => "tier 84 is below the base of this stack"
+  :repeated_tier(84)          => "tier 84 has more than one container"
+  :nothing_below(84)          => "the container in tier 84 has an empty slot below it"
+  :rod_has_no_length("upper") => "the rod upper is anchored at its own casting"
+  :overflow                   => "a force is too large to work out"
 }

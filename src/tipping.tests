@@ -27,6 +27,7 @@ test "an unlashed stack lifts its high side and crushes its low side" {
   expect bottom.has(:corner_post(:fore_starboard), 373.01)
   expect bottom.has(:end_frame(:aft), 49.05 * 2.45) and bottom.has(:side_wall(:port), 0.0)
   expect bottom.feet.sum(foot => foot.starboard).is_near(294.3, 0.01)
+  expect bottom.feet.all(foot => foot.starboard.is_near(294.3 / 4.0, 0.01))
 }
 
 // Each side tips by 49.05 × 1.17 / 11.985 = 4.79 kN, and each corner bears 42.48 kN of weight.
@@ -68,4 +69,15 @@ test "a rod eases the racking, and pulls down on its own casting" {
 test "a force that's too large for a float is refused" {
   column = Column.of(ship(), amidships(none, [box(82), Container { ..box(84), height_m: 1e308 }]))
   expect forces(column, leaning(30.0, 0.0), to_starboard) fails :overflow
+}
+
+fn wording(part: Part) -> Text { "{part}" }
+
+test wording {
+  :rod("upper")                 => "tension in rod upper"
+  :twistlock(:aft_port)         => "uplift on aft port twistlock"
+  :corner_post(:fore_starboard) => "compression in fore starboard post"
+  :end_frame(:aft)              => "racking of aft end"
+  :side_wall(:port)             => "racking of port side"
+  :weight                       => "weight"
 }
