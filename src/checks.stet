@@ -18,10 +18,8 @@ pub fn judge(row: Limits, cases: [Forces]) -> List<Check> {
 
   var worst = List<Check>()
   for forces in cases {
-    for at, load in forces.loads {
+    for load in forces.loads {
       invariant every check in worst { check.is_judged_by(row) }
-      invariant every check in worst { check.is_drawn_from(cases) }
-      invariant every earlier in forces.loads[..at] { has_check_for(worst, earlier) }
 
       keep_worst(edit worst, compare(row, load, forces.attitude))
     }

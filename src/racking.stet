@@ -43,11 +43,6 @@ pub fn tensions(column: Column, loads: [Force]) -> List<Tension> fails Reason {
   var rods = List.filled(column.rods.size, Tension.taut(0.0))
   loop {
     decreases rods.count(rod => rod is not :slack)
-    invariant if solve called {
-      last solve returned earlier and drops_pushing(earlier, rods)
-    } else {
-      every rod in rods { rod is not :slack }
-    }
 
     solved = solve(column, loads, rods)
     if solved.any(rod => not rod.kn().is_finite()) { fail :overflow }

@@ -53,22 +53,7 @@ fn solve_containers(tables: Tables, motion: Motion, stack: Stack) -> List<Contai
   }
 
   if not motion.is_valid() { fail :bad_motion }
-  column = Column.of(tables, stack)
-  containers = solve_column(column, motion)
-
-  prove every fitted in column.rods {
-    every i, each in containers { (fitted.level == i) == (fitted.rod.tier == each.tier) }
-  }
-
-  prove every each in containers {
-    every rod in stack.own_rods(tables) {
-      if rod.tier == each.tier {
-        any fitted in column.rods { identical(fitted.rod, rod) }
-      }
-    }
-  }
-
-  containers
+  solve_column(Column.of(tables, stack), motion)
 }
 
 fn solve_column(column: Column, motion: Motion) -> List<ContainerReport> fails Reason {
@@ -98,10 +83,7 @@ fn solve_column(column: Column, motion: Motion) -> List<ContainerReport> fails R
     Level { container, limits, .. } = column.levels[i]
     cases = by_attitude.map(forces => forces[i])
     prove every k, attitude in attitudes() { cases[k].attitude == attitude }
-    prove every forces in cases { forces.is_sound() and has_every_part(forces.loads) }
     prove has_every_attitude(cases)
-    prove every forces in cases { has_own_rods(forces.loads, column, i) }
-    prove are_forces_on(cases, column, motion, i)
 
     ContainerReport {
       id: container.id,

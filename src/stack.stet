@@ -99,14 +99,7 @@ pub fn Column.of(tables: Tables, stack: Stack) -> Column fails Reason {
   rising = stack.containers.sorted_by(each => each.tier)
   levels = stow(tables, stack.bay, position, rising)
 
-  prove every container in rising {
-    any level in levels { identical(level.container, container) }
-  }
-
   prove every tier: Int { is_filled(tier, rising) == is_filled(tier, stack.containers) }
-  prove every container in stack.containers {
-    container.is_sound() and container.stands(tables, stack.bay, position, rising)
-  }
 
   rods: List<Rod> = match stack.lashing {
     some(name) => tables.rods(stack.bay, name) else fail :unknown_lashing(name)

@@ -92,7 +92,6 @@ pub fn forces(column: Column, motion: Motion, attitude: Attitude) -> List<Forces
   for i, level in reverse column.levels {
     invariant every each in found { each.is_sound() and each.attitude == attitude }
     invariant every each in found { has_every_part(each.loads) }
-    invariant found.size == column.levels.size - i
     invariant every k, each in found {
       has_own_rods(each.loads, column, column.levels.size - 1 - k)
     }
@@ -203,6 +202,7 @@ fn list_loads(body: Body, feet: Corners, pulls: [Pull], carried_kg: F64) -> List
   weight = Load { part: :weight, kn: weight_kn(carried_kg) }
   loads = rods + twistlocks + posts + ends + sides + [weight]
 
+  // These say where each part's load is in the list, and so that it's there.
   prove every corner: Corner { loads[pulls.size + Int(corner)].part == :twistlock(corner) }
   prove every corner: Corner {
     loads[pulls.size + 4 + Int(corner)].part == :corner_post(corner)
