@@ -143,13 +143,20 @@ pub fn Tables.of(limits: [Limits], positions: [Position], rods: [Rod]) -> Tables
     }
   }
 
-  // No row is made up.
+  // No row is made up, or borrowed from a neighbour.
   claim if succeeds {
-    (every _, row in result.limits { has_row(limits, row) })
-      and (every _, position in result.positions { has_row(positions, position) })
-      and every _, found in result.lashings {
-        every rod in found { has_row(rods, rod) }
+    every key: (Int, Int) {
+      (if result.limits_for(key.0, key.1) is some(row) { has_row(limits, row) })
+        and if result.position(key.0, key.1) is some(position) { has_row(positions, position) }
+    }
+  }
+
+  claim if succeeds {
+    every key: (Int, Text) {
+      if result.rods(key.0, key.1) is some(found) {
+        found.size > 0 and every rod in found { has_row(rods, rod) }
       }
+    }
   }
 
   by_tier = index_limits(limits)
@@ -235,7 +242,9 @@ fn index_rods(rods: [Rod], limits: Map<(Int, Int), Limits>) -> Map<(Int, Text), 
 
   claim if succeeds {
     every key, found in result {
-      is_lashing(found, key.0, key.1) and every rod in found { has_row(rods, rod) }
+      found.size > 0
+        and is_lashing(found, key.0, key.1)
+        and every rod in found { has_row(rods, rod) }
     }
   }
 
@@ -245,7 +254,7 @@ fn index_rods(rods: [Rod], limits: Map<(Int, Int), Limits>) -> Map<(Int, Text), 
 
   var index = Map<(Int, Text), List<Rod>>()
   for at, rod in rods {
-    invariant every key, found in index { is_lashing(found, key.0, key.1) }
+    invariant every key, found in index { found.size > 0 and is_lashing(found, key.0, key.1) }
     invariant every _, found in index {
       every each in found { has_row(rods[..at], each) }
     }
