@@ -82,8 +82,13 @@ fn solve_column(column: Column, motion: Motion) -> List<ContainerReport> fails R
   List.filled_by(column.levels.size, i => {
     Level { container, limits, .. } = column.levels[i]
     cases = by_attitude.map(forces => forces[i])
+
+    // What `tipping.forces` claims for each attitude is true of this container's share of it.
     prove every k, attitude in attitudes() { cases[k].attitude == attitude }
     prove has_every_attitude(cases)
+    prove every forces in cases { forces.is_sound() and has_every_part(forces.loads) }
+    prove every forces in cases { has_own_rods(forces.loads, column, i) }
+    prove are_forces_on(cases, column, motion, i)
 
     ContainerReport {
       id: container.id,
