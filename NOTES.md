@@ -7,6 +7,7 @@ SPEC.md names no class society's rules, so each of these was decided here. A nav
 2. **Do full roll and full pitch come together?** They're taken to, which is harsher than most class rules.
 3. **Should twistlock play and rod pretension count?** The spec gives neither, so a rod is stretched by racking alone. That suits cross lashings. It understates the tension in steep or external rods, which are also stretched when a corner lifts, and a vertical rod carries nothing.
 4. **What are the "permitted loads by bay and tier"?** They're taken to be the rod tension, the racking of the ends and sides, and the weight that a tier carries.
+5. **Should a stack be refused if a dropped rod ends up stretched?** The spec says that a rod is never added back, so it stays at 0. That's exact when a roll throws all of a stack's containers the same way. They can go opposite ways if one is more than about T²/4 metres below the axes, for a roll period of T seconds, which is some 15 m at 8 s. Then the forces balance, but may be understated. A real deck shouldn't be that far below the axes, but such an `axis_m` is accepted.
 
 ## Rules that must always hold
 1. No rod in a final answer pushes: its tension is never negative.
@@ -24,6 +25,8 @@ SPEC.md names no class society's rules, so each of these was decided here. A nav
 - A rod is judged by the row of the container that it's hooked to, and a twistlock by the row of the container on top of it.
 - Containers may come in any order, but must fill their bay's tiers from the position's `bottom_tier` up, with no gap. The tiers are those in limits.csv, however they're numbered.
 - A weight of 0 is taken to be missing, so its stack is unsolved.
+- A container's centre of gravity may be anywhere from its base to its top, and its height and both ends' stiffnesses must be above 0.
+- A stack is unsolved if a force, or the stiffness of a joint with its rods, is too large for a float.
 - An empty stack holds, if its position, its lashing and the motion are valid.
 - A motion needs angles of 0 to 90 degrees and periods above 0, even for an angle of 0. Otherwise every stack is unsolved.
 - Stacks don't lean on each other, and two plans for one position are solved separately.
