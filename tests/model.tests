@@ -2,8 +2,8 @@
 // of taut rods until one is consistent, solves each by Gaussian elimination, and finds the corner
 // forces by taking moments about each tier's base.
 import lashing {
-  Attitude, Container, ContainerReport, Corner, Forces, Limits, Motion, Part, Position, Rod, Stack,
-  Swing, Tables,
+  Attitude, Container, ContainerReport, Corner, Forces, Limits, Motion, Outcome, Part, Position,
+  Rod, Stack, Swing, Tables,
 }
 import math { pi }
 
@@ -108,7 +108,7 @@ fn limits(tier: Int) -> Limits {
   }
 }
 
-fn World.solve(self) -> List<ContainerReport> {
+fn World.outcome(self) -> Outcome {
   tables = Tables.of(List.filled_by(@boxes.size, limits), [@position], @rods)
   stack = Stack {
     bay: 1,
@@ -117,8 +117,12 @@ fn World.solve(self) -> List<ContainerReport> {
     containers: @boxes,
   }
 
-  reports = lashing.solve(tables, @motion, [stack])
-  :solved(containers) = reports[0].outcome else panic("a sound stack was refused: {reports}")
+  lashing.solve(tables, @motion, [stack])[0].outcome
+}
+
+fn World.solve(self) -> List<ContainerReport> {
+  outcome = @outcome()
+  :solved(containers) = outcome else panic("a sound stack was refused: {outcome}")
   containers
 }
 
@@ -334,6 +338,46 @@ test "every force, limit and verdict agrees with the model" (
       expect (check.verdict is :over_limit) == (check.kn > check.limit_kn)
     }
   }
+}
+
+// The stack stands 14 m below the axes, so a quick roll throws its foot one way and its top the
+// other. A lower rod pushes while the upper ones are all in, and is stretched once one is dropped.
+test "a rod that's stretched after it was dropped isn't said to carry nothing" {
+  tonnes = [29, 25, 18, 24, 30]
+  case = World {
+    motion: Motion {
+      roll: Swing { degrees: 30.0, period_s: 6.0 },
+      pitch: Swing { degrees: 0.0, period_s: 12.0 },
+      axis_m: 16.0,
+    },
+    position: Position {
+      bay: 1,
+      row: 1,
+      bottom_tier: 0,
+      forward_m: 0.0,
+      starboard_m: 0.0,
+      above_keel_m: 2.0,
+      length_m: 11.985,
+    },
+    boxes: List.filled_by(tonnes.size, tier => {
+      Container { id: "{tier}", tier, weight_kg: 1_000 * tonnes[tier], height_m: 2.6 }
+    }),
+    rods: [1, 2].flat_map(tier => [Corner.aft_port, :aft_starboard].map(corner => Rod {
+      bay: 1,
+      lashing: "any",
+      name: "{corner} {tier}",
+      tier,
+      casting: :top,
+      corner,
+      anchor_starboard_m: -1.2 * sides(corner).1,
+      anchor_up_m: 2.6 * F64(tier),
+      stiffness_kn: 68_000.0,
+    })),
+  }
+
+  at_rest = case.expected(Attitude { roll: :to_port, pitch: :level })
+  expect at_rest.get((1, :rod("aft_port 1"))) is some(kn) and kn.is_near(9.31, 0.01)
+  expect case.outcome() is :unsolved(_)
 }
 
 fn tension(forces: Forces, rod: Rod) -> F64 {
