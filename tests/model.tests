@@ -2,8 +2,8 @@
 // of taut rods until one is consistent, solves each by Gaussian elimination, and finds the corner
 // forces by taking moments about each tier's base.
 import lashing {
-  Attitude, Container, ContainerReport, Corner, Forces, Limits, Motion, Outcome, Part, Position,
-  Rod, Stack, Swing, Tables,
+  Attitude, Container, ContainerReport, Corner, Forces, Limits, Motion, Outcome, Part, Pitch,
+  Position, Rod, Stack, Swing, Tables,
 }
 import math { pi }
 
@@ -315,7 +315,39 @@ test "every force, limit and verdict agrees with the model" (
   rods: Rods,
 ) {
   case = world(sea, boxes, rods)
-  containers = case.solve()
+  expect_agreement(case, case.solve())
+}
+
+// Moves the axes to where a roll throws what's below this share of the stack's height one way, and
+// what's above it the other.
+fn World.bent_at(self, share: Percent) -> World {
+  roll = max(@motion.roll.degrees * pi / 180.0, 1e-9)
+  drop_m = 9.81 * roll.sin() / roll * (@motion.roll.period_s / (2.0 * pi)).powi(2)
+  still_m = @position.above_keel_m + between(0.0, @height_of(@boxes.size), share)
+  World { ..self, motion: Motion { ..@motion, axis_m: still_m + drop_m } }
+}
+
+fn World.is_thrown_both_ways(self) -> Bool {
+  Pitch.all.any(pitch => {
+    pushes = @boxes.map(box => @inertia(Attitude { roll: :to_starboard, pitch }, box).fy)
+    pushes.any(fy => fy < 0.0) and pushes.any(fy => fy > 0.0)
+  })
+}
+
+test "a stack that's thrown both ways gets the model's forces, or none" (
+  sea: SeaPlan,
+  boxes: Boxes,
+  rods: Rods,
+  bend: Percent,
+) {
+  case = world(sea, boxes, rods).bent_at(bend)
+  match case.outcome() {
+    :solved(containers) => expect_agreement(case, containers)
+    :unsolved(_) => expect case.is_thrown_both_ways()
+  }
+}
+
+fn expect_agreement(case: World, containers: [ContainerReport]) {
   var worst = Map<(Int, Part), F64>()
   for i in 0..9 {
     expected = case.expected(containers[0].cases[i].attitude)
