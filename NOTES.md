@@ -7,11 +7,11 @@ SPEC.md names no class society's rules, so each of these was decided here. A nav
 2. **Do full roll and full pitch come together?** They're taken to, which is harsher than most class rules.
 3. **Should twistlock play and rod pretension count?** The spec gives neither, so a rod is stretched by racking alone. That suits cross lashings. It understates the tension in steep or external rods, which are also stretched when a corner lifts, and a vertical rod carries nothing.
 4. **What are the "permitted loads by bay and tier"?** They're taken to be the rod tension, the racking of the ends and sides, and the weight that a tier carries.
-5. **Should a stack be refused if a dropped rod ends up stretched?** The spec says that a rod is never added back, so it stays at 0. That's exact when a roll throws all of a stack's containers the same way. They can go opposite ways if one is more than about T²/4 metres below the axes, for a roll period of T seconds, which is some 15 m at 8 s. Then the forces balance, but may be understated. A real deck shouldn't be that far below the axes, but such an `axis_m` is accepted.
+5. **May a dropped rod be added back if it ends up stretched?** The spec says never, so such a stack is unsolved, with `:dropped_rod_stretched`. Adding it back would give the stack its forces. It takes a roll that throws the containers opposite ways, so one must be more than about T²/4 metres below the axes, for a roll period of T seconds. That's some 15 m at 8 s, which a real deck shouldn't be.
 
 ## Rules that must always hold
 1. No rod in a final answer pushes: its tension is never negative.
-2. A slack rod is dropped and never put back, so the solving always ends.
+2. A slack rod is dropped and never put back, so the solving always ends. No rod that's reported as slack is stretched.
 3. Every stack that I pass in gets its forces, or a named reason why not.
 4. A box is judged by the table row for its own bay and tier.
 5. Any force above that row's limit is flagged, and a stack with such a force, or with no answer, is never said to hold.

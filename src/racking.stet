@@ -22,7 +22,7 @@ pub fn tensions(column: Column, loads: [Force]) -> List<Tension> fails Reason {
   require loads.size == column.levels.size
 
   claim terminates
-  claim if fails { fails :overflow }
+  claim if fails reason { reason.is_from_solving(column) }
   claim if succeeds { result.size == column.rods.size }
   claim if succeeds {
     every tension in result { tension.kn() >= 0.0 }
@@ -46,8 +46,24 @@ pub fn tensions(column: Column, loads: [Force]) -> List<Tension> fails Reason {
 
     solved = solve(column, loads, rods)
     if solved.any(rod => not rod.kn().is_finite()) { fail :overflow }
-    if solved.all(rod => rod.kn() >= 0.0) { return solved }
+    if solved.all(rod => rod.kn() >= 0.0) {
+      check_slack(column, loads, solved)
+      return solved
+    }
+
     rods = drop_pushing(solved)
+  }
+}
+
+// If the containers are thrown opposite ways, dropping one rod can stretch another that was dropped
+// already. That one can't be added back, and the forces would be wrong without it.
+fn check_slack(column: Column, loads: [Force], rods: [Tension]) fails Reason {
+  require loads.size == column.levels.size, rods.size == column.rods.size
+
+  claim if fails reason { reason.is_from_solving(column) }
+
+  for i, kn in stretch_kn(column, loads, rods) {
+    if rods[i] is :slack and kn > 0.0 { fail :dropped_rod_stretched(column.rods[i].rod.name) }
   }
 }
 
@@ -76,18 +92,27 @@ fn solve(column: Column, loads: [Force], rods: [Tension]) -> List<Tension> fails
     every i, rod in rods { (result[i] is :slack) == (rod is :slack) }
   }
 
+  kns = stretch_kn(column, loads, rods)
+  List.filled_by(rods.size, i => if rods[i] is :slack { :slack } else { :taut(kns[i]) })
+}
+
+// Sways the stack against its taut rods, and returns the tension that this would give each rod,
+// whether it's taut or not.
+fn stretch_kn(column: Column, loads: [Force], rods: [Tension]) -> List<F64> fails Reason {
+  require loads.size == column.levels.size, rods.size == column.rods.size
+
+  claim if succeeds { result.size == rods.size }
+
   fore = sway(column, loads, rods, :fore)
   aft = sway(column, loads, rods, :aft)
-  List.filled_by(rods.size, i => {
-    if rods[i] is :slack { return :slack }
-    fitted = column.rods[i]
+  column.rods.map(fitted => {
     joints = match fitted.rod.corner.end {
       :fore => fore
       :aft => aft
     }
 
     // Swaying toward the anchor shortens the rod. Subtracting from 0 avoids a tension of -0.
-    :taut(0.0 - fitted.kn_per_m * fitted.to_starboard * joints[joint(fitted)])
+    0.0 - fitted.kn_per_m * fitted.to_starboard * joints[joint(fitted)]
   })
 }
 

@@ -57,7 +57,7 @@ fn solve_containers(tables: Tables, motion: Motion, stack: Stack) -> List<Contai
 }
 
 fn solve_column(column: Column, motion: Motion) -> List<ContainerReport> fails Reason {
-  claim if fails { fails :overflow }
+  claim if fails reason { reason.is_from_solving(column) }
   claim if succeeds { result.size == column.levels.size }
   claim if succeeds {
     every i, level in column.levels {
@@ -113,13 +113,16 @@ pub spec fn Report.answers(self, tables: Tables, motion: Motion, stack: Stack) -
   }
 }
 
-// It's only tested that `:overflow` isn't given for ordinary numbers.
+// It's only tested that `:overflow` and `:dropped_rod_stretched` aren't given for ordinary numbers.
 spec fn is_fault(reason: Reason, tables: Tables, motion: Motion, stack: Stack) -> Bool {
   opaque
 
   match reason {
     :bad_motion => not motion.is_sound()
     :overflow => motion.is_sound() and stack.is_sound(tables)
+    :dropped_rod_stretched(name) => motion.is_sound()
+      and stack.is_sound(tables)
+      and any rod in stack.own_rods(tables) { rod.name == name }
     else => reason.is_true_of(tables, stack)
   }
 }

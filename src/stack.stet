@@ -35,6 +35,7 @@ pub type Reason =
   | repeated_tier(tier: Int)
   | nothing_below(tier: Int)
   | rod_has_no_length(name: Text)
+  | dropped_rod_stretched(name: Text)
   | overflow
 
 Reason is Shown {
@@ -53,6 +54,7 @@ Reason is Shown {
       :repeated_tier(tier) => "tier {tier} has more than one container"
       :nothing_below(tier) => "the container in tier {tier} has an empty slot below it"
       :rod_has_no_length(name) => "the rod {name} is anchored at its own casting"
+      :dropped_rod_stretched(name) => "the roll throws the containers opposite ways, and stretches the rod {name} after it's dropped"
       :overflow => "a force is too large to work out"
     }
   }
@@ -300,6 +302,15 @@ pub spec fn Reason.is_true_of(self, tables: Tables, stack: Stack) -> Bool {
       and rods.any(rod => rod.name == name)
     else => tables.position(stack.bay, stack.row) is some(position)
       and @is_about_a_container(tables, stack.bay, position, stack.containers)
+  }
+}
+
+// The reasons that solving can give for a column that's been set up.
+internal spec fn Reason.is_from_solving(self, column: Column) -> Bool {
+  match self {
+    :overflow => true
+    :dropped_rod_stretched(name) => any fitted in column.rods { fitted.rod.name == name }
+    else => false
   }
 }
 

@@ -113,17 +113,18 @@ test "a stack on a pedestal starts at its own bottom tier" {
 fn wording(reason: Reason) -> Text { "{reason}" }
 
 test wording {
-  :bad_motion                 => "the motion needs angles of 0 to 90 degrees, periods above 0 and a finite axis"
-  :unknown_position           => "positions.csv doesn't have this bay and row"
-  :unknown_lashing("bridge")  => "rods.csv has no lashing called bridge in this bay"
-  :no_limits(84)              => "limits.csv doesn't have tier 84 of this bay"
-  :bad_weight(84)             => "the container in tier 84 needs a weight above 0"
-  :bad_height(84)             => "the container in tier 84 needs a height above 0"
-  :bad_centre_of_gravity(84)  => "the container in tier 84 has its centre of gravity outside it"
-  :bad_stiffness(84)          => "the container in tier 84 needs a stiffness above 0 at each end"
-  :below_base(84)             => "tier 84 is below the base of this stack"
-  :repeated_tier(84)          => "tier 84 has more than one container"
-  :nothing_below(84)          => "the container in tier 84 has an empty slot below it"
-  :rod_has_no_length("upper") => "the rod upper is anchored at its own casting"
-  :overflow                   => "a force is too large to work out"
+  :bad_motion                     => "the motion needs angles of 0 to 90 degrees, periods above 0 and a finite axis"
+  :unknown_position               => "positions.csv doesn't have this bay and row"
+  :unknown_lashing("bridge")      => "rods.csv has no lashing called bridge in this bay"
+  :no_limits(84)                  => "limits.csv doesn't have tier 84 of this bay"
+  :bad_weight(84)                 => "the container in tier 84 needs a weight above 0"
+  :bad_height(84)                 => "the container in tier 84 needs a height above 0"
+  :bad_centre_of_gravity(84)      => "the container in tier 84 has its centre of gravity outside it"
+  :bad_stiffness(84)              => "the container in tier 84 needs a stiffness above 0 at each end"
+  :below_base(84)                 => "tier 84 is below the base of this stack"
+  :repeated_tier(84)              => "tier 84 has more than one container"
+  :nothing_below(84)              => "the container in tier 84 has an empty slot below it"
+  :rod_has_no_length("upper")     => "the rod upper is anchored at its own casting"
+  :dropped_rod_stretched("upper") => "the roll throws the containers opposite ways, and stretches the rod upper after it's dropped"
+  :overflow                       => "a force is too large to work out"
 }

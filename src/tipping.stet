@@ -69,7 +69,7 @@ pub spec fn has_own_rods(loads: [Load], column: Column, level: Int) -> Bool {
 
 // Returns the forces on each of the column's containers, from the bottom up.
 pub fn forces(column: Column, motion: Motion, attitude: Attitude) -> List<Forces> fails Reason {
-  claim if fails { fails :overflow }
+  claim if fails reason { reason.is_from_solving(column) }
   claim if succeeds { result.size == column.levels.size }
   claim if succeeds {
     every each in result {

@@ -47,7 +47,7 @@ data World { motion: Motion, position: Position, boxes: List<Container>, rods: L
 fn between(low: F64, high: F64, share: Percent) -> F64 { low + (high - low) * F64(share) / 100.0 }
 
 // Tiers are numbered from 0, so that a tier is also an index. By default, the axes are never so far
-// above a container that the roll throws it the other way from the rest (NOTES.md, question 5).
+// above a container that the roll throws it the other way from the rest.
 fn world(sea: SeaPlan, boxes: [BoxPlan], rods: [RodPlan], highest_axis_m: F64 = 25.0) -> World {
   World {
     motion: Motion {
@@ -337,13 +337,18 @@ fn World.is_thrown_both_ways(self) -> Bool {
 test "a stack that's thrown both ways gets the model's forces, or none" (
   sea: SeaPlan,
   boxes: Boxes,
-  rods: Rods,
-  bend: Percent,
+  rods: [RodPlan; 5],
 ) {
-  case = world(sea, boxes, rods).bent_at(bend)
+  // Rods only affect each other at the same end, so they're all put aft.
+  aft = rods.map(rod => RodPlan {
+    ..rod,
+    corner: if sides(rod.corner).1 > 0.0 { :aft_starboard } else { :aft_port },
+  })
+
+  case = world(sea, boxes, aft).bent_at(each(40, 55, 70))
   match case.outcome() {
     :solved(containers) => expect_agreement(case, containers)
-    :unsolved(_) => expect case.is_thrown_both_ways()
+    :unsolved(reason) => expect reason is :dropped_rod_stretched(_) and case.is_thrown_both_ways()
   }
 }
 
@@ -409,7 +414,7 @@ test "a rod that's stretched after it was dropped isn't said to carry nothing" {
 
   at_rest = case.expected(Attitude { roll: :to_port, pitch: :level })
   expect at_rest.get((1, :rod("aft_port 1"))) is some(kn) and kn.is_near(9.31, 0.01)
-  expect case.outcome() is :unsolved(_)
+  expect case.outcome() == :unsolved(:dropped_rod_stretched("aft_port 1"))
 }
 
 fn tension(forces: Forces, rod: Rod) -> F64 {
@@ -422,6 +427,10 @@ test "the deck and the rods take all that the sea puts on a stack" (
   rods: Rods,
 ) {
   case = world(sea, boxes, rods, each(25.0, 60.0))
+  if case.is_thrown_both_ways() and case.outcome() is :unsolved(:dropped_rod_stretched(_)) {
+    return
+  }
+
   containers = case.solve()
   for i, bottom in containers[0].cases {
     // The sums are of the forces along x, y and z, and of the moments about x, y and z.
