@@ -165,3 +165,9 @@ test "a file that's empty, lacks a column or isn't text is refused" {
   Fs.files[file] = each(concat([""]), concat(["bay\n"]), concat([[u8(0xff), 0xfe]]))
   expect read() fails _ and refusal().contains(file)
 }
+
+// A spreadsheet exports merged cells with their text in the first row alone.
+test "a rod whose lashing is left blank is refused" {
+  append("rods.csv", "22,,aft port long,86,bottom,aft_port,1.0,0.0,68000")
+  expect refusal() == "rods.csv: lashing: can't be blank, on line 26"
+}
