@@ -171,3 +171,23 @@ test "a rod whose lashing is left blank is refused" {
   append("rods.csv", "22,,aft port long,86,bottom,aft_port,1.0,0.0,68000")
   expect refusal() == "rods.csv: lashing: can't be blank, on line 26"
 }
+
+test "no cell that says where a row belongs, or what it holds, may be blank" {
+  (file, header, row) = each(
+    ("limits.csv", limits_header, "30,82,1,1,1,1,1,1"),
+    ("positions.csv", positions_header, "30,0,82,1,1,1,1"),
+    ("rods.csv", rods_header, "2,deck,a,82,top,aft_port,1,1,1"),
+  )
+  var cells = row.split(',').list()
+  at = each(0..cells.size)
+  column = header.split(',').list()[at]
+  cells[at] = each("", " \t", "\" \"")
+  append(file, cells.join(","))
+
+  // A rod with no name of its own is still fitted and checked.
+  if column == "name" {
+    expect read().rods(2, "deck")?.size == 9
+  } else {
+    expect refusal().starts_with("{file}: {column}: ")
+  }
+}
