@@ -21,6 +21,7 @@ pub type Casting = tables.Casting
 pub type Finite = tables.Finite
 pub type Positive = tables.Positive
 pub type Limit = tables.Limit
+pub type LashingName = tables.LashingName
 
 // What the loading program passes in.
 pub type Motion = motion.Motion

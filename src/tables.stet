@@ -8,6 +8,9 @@ pub type Finite = F64 where it.is_finite(), "must be a finite number"
 pub type Positive = F64 where it > 0.0 and it.is_finite(), "must be above 0"
 pub type Limit = F64 where it >= 0.0 and it.is_finite(), "must be 0 or more"
 
+// A rod with a blank lashing would be left off the stacks that it was meant for, without a word.
+pub type LashingName = Text where not it.is_blank(), "can't be blank"
+
 // A row of limits.csv, which applies to any container in this bay and tier.
 pub data Limits {
   bay: Int,
@@ -38,7 +41,7 @@ pub type Casting = top | bottom
 // E × A, since its length depends on the heights of the containers.
 pub data Rod {
   bay: Int,
-  lashing: Text,
+  lashing: LashingName,
   name: Text,
   tier: Int,
   casting: Casting,
