@@ -191,6 +191,10 @@ fn stow(tables: Tables, bay: Int, position: Position, containers: [Container]) -
 }
 
 fn fit_all(rods: [Rod], levels: [Level]) -> List<FittedRod> fails Reason {
+  proved require every i, rod in rods {
+    every j in 0..i { rods[j].name != rod.name }
+  }
+
   claim if succeeds {
     every fitted in result { fitted.level < levels.size }
   }
@@ -378,12 +382,16 @@ spec fn stand_at(levels: [Level], position: Position) -> Bool {
 }
 
 // Each of these rods whose tier has a container is hooked to that container, and no other rod is.
+// None is hooked on twice, which would split its tension between the two.
 spec fn are_fitted(fitted: [FittedRod], rods: [Rod], levels: [Level]) -> Bool {
   (every each in fitted {
     each.level < levels.size
       and levels[each.level].container.tier == each.rod.tier
       and any rod in rods { identical(rod, each.rod) }
   })
+    and (every i, each in fitted {
+      every j in 0..i { fitted[j].rod.name != each.rod.name }
+    })
     and every rod in rods {
       if levels.any(level => level.container.tier == rod.tier) {
         any each in fitted { identical(each.rod, rod) }
