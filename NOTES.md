@@ -1,15 +1,7 @@
 # Notes
 
 ## Open questions
-SPEC.md names no class society's rules, so each of these was decided here. A naval architect should confirm them against the ship's Cargo Securing Manual.
-
-1. **Should wind and heave count?** The spec gives only roll and pitch, so they're left out. Class rules add both, and wind matters most on a tall outboard stack of empty boxes. A wind pressure of 1 kPa puts about 35 kN on a 40 ft high cube, which is twice what the demo's roll puts on an empty one.
-2. **Do full roll and full pitch come together?** They're taken to, which is harsher than most class rules.
-3. **Should twistlock play and rod pretension count?** The spec gives neither, so a rod is stretched by racking alone. That suits cross lashings. It understates the tension in steep or external rods, which are also stretched when a corner lifts, and a vertical rod carries nothing. Four 12 t boxes in the demo's sea lift a twistlock by 114 kN, while a vertical rod at that corner passes at 0 kN.
-4. **What are the "permitted loads by bay and tier"?** They're taken to be the rod tension, the racking of the ends and sides, and the weight that a tier carries.
-5. **May a dropped rod be added back if it ends up stretched?** The spec says never, so such a stack is unsolved, with `:dropped_rod_stretched`. Adding it back would give the stack its forces. It takes a roll that throws the containers opposite ways, so one must be more than about T²/4 metres below the axes, for a roll period of T seconds. That's some 15 m at 8 s, which a real deck shouldn't be.
-6. **Should angles short of the full swing be tried?** Only level and the ends of each swing are, but a post's compression can peak in between. On generated stacks of standard boxes at up to 35° of roll, a post was at most 1.5 kN higher there, and a container's worst post never was. The worst post was up to 5% higher for 0.65 m flats at 35°, and 32% for standard boxes at 90°.
-7. **Should a lashing be tied to the rows that it fits?** Any row may pick any of its bay's lashings, and the anchors move with its base. A stack on a pedestal one tier up that picks the demo's `bridge` gets a bridge 2.6 m too high, with no warning. For four 20 t boxes, a post then shows 405 kN in place of 558 kN.
+1. **Should a lashing be tied to the rows that it fits?** Any row may pick any of its bay's lashings, and the anchors move with its base. A stack on a pedestal one tier up that picks the demo's `bridge` gets a bridge 2.6 m too high, with no warning. For four 20 t boxes, a post then shows 405 kN in place of 558 kN.
 
 ## Rules that must always hold
 1. No rod in a final answer pushes: its tension is never negative.
@@ -21,6 +13,12 @@ SPEC.md names no class society's rules, so each of these was decided here. A nav
 7. The package only reads, and only from the folder that I hand it.
 
 ## Other rules
+- Wind and heave are left out.
+- Full roll and full pitch come together, which is harsher than most class rules.
+- There's no twistlock play or rod pretension, so a rod is stretched by racking alone. A steep rod isn't refused.
+- The spec's "permitted loads by bay and tier" are the rod tension, the racking of the ends and sides, and the weight that a tier carries.
+- A dropped rod that ends up stretched isn't added back. Its stack is unsolved, with `:dropped_rod_stretched`. That takes a container more than about T²/4 metres below the axes, for a roll period of T seconds.
+- Only the nine attitudes are tried, and no angle between level and a full swing.
 - A force that equals its limit passes.
 - A post's compression is the larger of those at its top and its bottom. The bottom's includes a quarter of the container's own weight, which errs on the safe side.
 - A rod whose tier has no container isn't fitted, and isn't reported. A slack rod is reported with a tension of 0.
