@@ -191,3 +191,20 @@ test "no cell that says where a row belongs, or what it holds, may be blank" {
     expect refusal().starts_with("{file}: {column}: ")
   }
 }
+
+// Adds a last column to a file, with a cell for each line's number.
+fn add_column(file: Str, name: Str, cell: fn(Int) -> Text, ending: Str = "\n") {
+  old_text = grants.fake_folder().readable.read_text(file)
+  var text = ""
+  for i, line in old_text.lines() {
+    text.add("{line},{if i == 0 { "{name}" } else { cell(i + 1) }}{ending}")
+  }
+
+  Fs.files[file] = text.into_bytes()
+}
+
+// To a CSV reader, each pair of ditto marks quotes the row between them.
+test "ditto marks in a column of notes are refused" {
+  add_column("rods.csv", "notes", line => if line < 20 { "galvanised" } else { "\"" })
+  expect refusal().starts_with("rods.csv: ") and refusal().contains("line 20")
+}
