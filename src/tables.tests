@@ -192,12 +192,15 @@ test "no cell that says where a row belongs, or what it holds, may be blank" {
   }
 }
 
+fn lines_of(file: Str) -> List<Text> {
+  grants.fake_folder().readable.read_text(file).lines().map(line => "{line}")
+}
+
 // Adds a last column to a file, with a cell for each line's number.
-fn add_column(file: Str, name: Str, cell: fn(Int) -> Text, ending: Str = "\n") {
-  old_text = grants.fake_folder().readable.read_text(file)
+fn add_column(file: Str, name: Text, cell: fn(Int) -> Text) {
   var text = ""
-  for i, line in old_text.lines() {
-    text.add("{line},{if i == 0 { "{name}" } else { cell(i + 1) }}{ending}")
+  for i, line in lines_of(file) {
+    text.add("{line},{if i == 0 { name } else { cell(i + 1) }}\n")
   }
 
   Fs.files[file] = text.into_bytes()
@@ -207,4 +210,52 @@ fn add_column(file: Str, name: Str, cell: fn(Int) -> Text, ending: Str = "\n") {
 test "ditto marks in a column of notes are refused" {
   add_column("rods.csv", "notes", line => if line < 20 { "galvanised" } else { "\"" })
   expect refusal().starts_with("rods.csv: ") and refusal().contains("line 20")
+}
+
+table Note  | cell: Str                           | is_one_line: Bool {
+  blank     | ""                                  | true
+  plain     | "galvanised"                        | true
+  quoted    | "\"for 8'6\"\" boxes, galvanised\"" | true
+  ditto     | "\""                                | false
+  left_open | "\"see below"                       | false
+  with_lf   | "\"new\nin May\""                   | false
+  with_crlf | "\"new\r\nin May\""                 | false
+  with_cr   | "\"new\rin May\""                   | false
+}
+
+test "whatever its notes are, a table keeps every row or is refused where one runs over" (
+  notes: List<(u8, Note)>,
+  is_first_column: Bool,
+  has_crlf: Bool,
+) {
+  whole = read()
+  file = each("limits.csv", "positions.csv", "rods.csv")
+  lines = lines_of(file)
+  var by_line = List.filled(lines.size, Note.plain), text = ""
+  for (at, note) in notes { by_line[Int(at) % lines.size] = note }
+  for i, note in by_line {
+    text.add(if is_first_column { "{note.cell},{lines[i]}" } else { "{lines[i]},{note.cell}" })
+    text.add(if has_crlf { "\r\n" } else { "\n" })
+  }
+
+  Fs.files[file] = text.into_bytes()
+  match by_line.find_where(note => not note.is_one_line) {
+    none => expect read() == whole
+    some(i) => expect refusal().starts_with("{file}: ") and refusal().ends_with("on line {i + 1}")
+  }
+}
+
+test "a line break is refused in a column that's used, and in the header" {
+  file = each("limits.csv", "positions.csv", "rods.csv")
+  var lines = lines_of(file)
+  i = each(0, 1, lines.size - 1)
+  var cells = lines[i].split(',').map(cell => "{cell}")
+  at = each(0..cells.size)
+  cells[at] = "\"{cells[at]}\n\""
+  lines[i] = cells.join(",")
+
+  // The blank line at the top counts, as it does in an editor.
+  Fs.files[file] = concat(["\n", lines.join("\n")])
+  expect refusal().starts_with("{file}: a cell has a line break")
+  expect refusal().ends_with("on line {i + 2}")
 }
