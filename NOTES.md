@@ -11,6 +11,7 @@
 5. Any force above that row's limit is flagged, and a stack with such a force, or with no answer, is never said to hold.
 6. The forces balance: the deck and the rods take all that the sea puts on the boxes.
 7. The package only reads, and only from the folder that I hand it.
+8. In tables that are accepted, no line's row is lost.
 
 ## Other rules
 - Wind and heave are left out.
@@ -32,4 +33,5 @@
 - Stacks don't lean on each other, and two plans for one position are solved separately.
 - Every container is 2.259 m across between its castings, and as long as its position. So two 20 ft boxes under a 40 ft one can't be described.
 - A rod in a tier that has no limits, or with a blank `lashing`, is an error in the tables.
+- A line break in a cell is an LF or a CR, and is refused in the header too. A quote that's never closed is refused as bad CSV, with the line on which it opens.
 - A table that has lost its last rows, or the last digits of its last cell, can't be told from a whole one, and is accepted.

@@ -74,6 +74,7 @@ pub spec fn is_lashing(rods: [Rod], bay: Int, lashing: Str) -> Bool {
 pub type TableError =
   | unreadable(io.Error)
   | not_csv(file: Text, cause: csv.ParseError)
+  | line_break(file: Text, line: Int)
   | bad_cell(file: Text, cause: csv.RecordError)
   | repeated_limits(bay: Int, tier: Int)
   | repeated_position(bay: Int, row: Int)
@@ -85,6 +86,7 @@ TableError is Shown {
     match self {
       :unreadable(cause) => "{cause}"
       :not_csv(file, cause) => "{file}: {cause}"
+      :line_break(file, line) => "{file}: a cell has a line break or a ditto mark in it, in the row that begins on line {line}"
       :bad_cell(file, cause) => "{file}: {cause}"
       :repeated_limits(bay, tier) => "limits.csv has bay {bay}, tier {tier} twice"
       :repeated_position(bay, row) => "positions.csv has bay {bay}, row {row} twice"
@@ -110,11 +112,28 @@ fn read_rows<Row: csv.Csv + Owned>(folder: grants.Readable, file: Str) -> List<R
 fn decode_rows<Row: csv.Csv + Owned>(file: Str, text: Str) -> List<Row> {
   claim terminates
 
+  if first_row_with_line_break(text) is some(line) { fail TableError.line_break(file, line) }
+
   csv.decode<Row>(text, ',', csv.RecordOptions { trim_cells: true }) catch failure {
     match failure {
       csv.ParseError(cause) => fail TableError.not_csv(file, cause)
       csv.RecordError(cause) => fail TableError.bad_cell(file, cause)
     }
+  }
+}
+
+// CSV lets a quoted cell run over several lines, so two ditto marks would swallow the row between
+// them. Returns the line on which the first such row begins. Other faults are left to `csv.decode`.
+fn first_row_with_line_break(text: Str) -> Int? {
+  var reader = csv.reader(text, ',')
+  loop {
+    // The quote that's meant to open a later cell may be what ends this one, with a fault.
+    is_read = reader.next() catch fault {
+      return if fault.line > reader.line { reader.line } else { none }
+    }
+
+    if not is_read { return none }
+    if reader.row.any(cell => cell.has('\n') or cell.has('\r')) { return reader.line }
   }
 }
 

@@ -209,7 +209,24 @@ fn add_column(file: Str, name: Text, cell: fn(Int) -> Text) {
 // To a CSV reader, each pair of ditto marks quotes the row between them.
 test "ditto marks in a column of notes are refused" {
   add_column("rods.csv", "notes", line => if line < 20 { "galvanised" } else { "\"" })
-  expect refusal().starts_with("rods.csv: ") and refusal().contains("line 20")
+  expect refusal()
+    == "rods.csv: a cell has a line break or a ditto mark in it, in the row that begins on line 20"
+}
+
+test "a row that runs over is refused where it begins, though its quote goes wrong later" {
+  add_column("rods.csv", "notes", line => match line {
+    20 => "\""
+    23 => "\"new, in May\""
+    else => ""
+  })
+
+  expect read() fails :line_break("rods.csv", 20)
+}
+
+test "a quote that's never closed, or that opens no cell, isn't CSV" {
+  (note, kind) = each(("\"", csv.ErrorKind.unclosed_quote), ("8'6\"", csv.ErrorKind.bare_quote))
+  add_column("rods.csv", "notes", line => if line == 20 { note } else { "" })
+  expect refusal() == "rods.csv: {csv.ParseError { line: 20, kind }}"
 }
 
 table Note  | cell: Str                           | is_one_line: Bool {

@@ -1,0 +1,77 @@
+// Edits the demo's files as a planner would, and follows each edit through to a stack's forces.
+import grants
+import lashing { Check, Container, Motion, Part, Report, Stack, Swing }
+import system { FakeDisk }
+
+const demo_files = embed "../demo/ship/"
+
+fn demo_disk() -> FakeDisk {
+  var disk = FakeDisk.new()
+  for (name, bytes) in demo_files { disk.files[name] = bytes }
+  disk
+}
+
+with Fs, Disk, FileInfo, FileControl = demo_disk()
+
+fn lines_of(file: Str) -> List<Text> {
+  grants.fake_folder().readable.read_text(file).lines().map(line => "{line}")
+}
+
+// Adds a last column to a file, with the cell that's given for each row.
+fn add_column(file: Str, name: Str, cell: fn(Str) -> Text) {
+  lines = lines_of(file)
+  var text = "{lines[0]},{name}\n"
+  for line in lines[1..] { text.add("{line},{cell(line)}\n") }
+  Fs.files[file] = text.into_bytes()
+}
+
+const design = Motion {
+  roll: Swing { degrees: 22.0, period_s: 24.0 },
+  pitch: Swing { degrees: 4.0, period_s: 12.0 },
+  axis_m: 13.0,
+}
+
+fn boxes(
+  count: Int,
+  weight_kg: Int,
+  height_m: F64 = 2.591,
+  from_tier: Int = 82,
+) -> List<Container> {
+  List.filled_by(count, i => Container { id: "{i}", tier: from_tier + 2 * i, weight_kg, height_m })
+}
+
+fn solve(bay: Int, row: Int, rods: Text?, containers: [Container]) -> Report {
+  tables = lashing.read_tables(grants.fake_folder().readable)
+  lashing.solve(tables, design, [Stack { bay, row, lashing: rods, containers }])[0]
+}
+
+// Returns the checks on one kind of part, each with its tier.
+fn checks_on(report: Report, is_wanted: fn(Part) -> Bool) -> List<(Int, Check)> {
+  :solved(containers) = report.outcome else panic("{report.outcome}")
+  containers.flat_map(each => {
+    each.checks.filter(check => is_wanted(check.part)).map(check => (each.tier, check))
+  })
+}
+
+fn worst(report: Report, is_wanted: fn(Part) -> Bool) -> Text {
+  (tier, check) = checks_on(report, is_wanted).max_by(each => each.1.kn) else panic("no such part")
+  "{check.kn.to_fixed(1)} kN in tier {tier}"
+}
+
+fn is_rod(part: Part) -> Bool { part is :rod(_) }
+
+fn is_post(part: Part) -> Bool { part is :corner_post(_) }
+
+test "quoted notes and Windows line endings lose no rod, and change no force" {
+  plain = solve(22, 3, "bridge", boxes(4, 25_000))
+  add_column("rods.csv", "notes", _ => "\"for 8'6\"\" boxes, galvanised\"")
+  for (file, _) in demo_files {
+    Fs.files[file] = concat([lines_of(file).join("\r\n"), "\r\n"])
+  }
+
+  report = solve(22, 3, "bridge", boxes(4, 25_000))
+  expect report == plain and report.verdict() == :holds
+  expect checks_on(report, is_rod).size == 8
+  expect worst(report, is_rod) == "102.8 kN in tier 84"
+  expect worst(report, is_post) == "602.7 kN in tier 82"
+}
