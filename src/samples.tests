@@ -12,7 +12,7 @@ const rods_csv: Str = embed "../demo/ship/rods.csv"
 pub fn ship(more_rods: [Rod] = []) -> Tables {
   Tables.of(
     csv.decode<Limits>(limits_csv, ','),
-    csv.decode<Position>(positions_csv, ','),
+    csv.decode<Position>(positions_csv, ',', csv.RecordOptions { allow_missing: ["lashings"] }),
     csv.decode<Rod>(rods_csv, ',') + more_rods,
   )
 }

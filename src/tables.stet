@@ -24,6 +24,7 @@ pub data Limits {
 }
 
 // A row of positions.csv: the middle of a stack's base, and its length between corner castings.
+// `lashings` may name those that fit the row, with semicolons between them, as in "deck; bridge".
 pub data Position {
   bay: Int,
   row: Int,
@@ -32,6 +33,11 @@ pub data Position {
   starboard_m: Finite,
   above_keel_m: Finite,
   length_m: Positive,
+  lashings: Text = "",
+}
+
+internal fn Position.named_lashings(self) -> List<Str> {
+  @lashings.split(';').map(name => name.trim()).filter(name => not name.is_empty())
 }
 
 pub type Casting = top | bottom
@@ -80,6 +86,7 @@ pub type TableError =
   | repeated_position(bay: Int, row: Int)
   | repeated_rod(bay: Int, lashing: Text, name: Text)
   | rod_without_limits(bay: Int, tier: Int)
+  | lashing_without_rods(bay: Int, row: Int, name: Text)
 
 TableError is Shown {
   fn text(self) -> Text {
@@ -92,6 +99,7 @@ TableError is Shown {
       :repeated_position(bay, row) => "positions.csv has bay {bay}, row {row} twice"
       :repeated_rod(bay, lashing, name) => "rods.csv has {name} twice in bay {bay}'s {lashing}"
       :rod_without_limits(bay, tier) => "rods.csv uses bay {bay}, tier {tier}, which has no limits"
+      :lashing_without_rods(bay, row, name) => "positions.csv names the lashing {name} for bay {bay}, row {row}, but rods.csv doesn't have it in that bay"
     }
   }
 }
@@ -114,7 +122,8 @@ fn decode_rows<Row: csv.Csv + Owned>(file: Str, text: Str) -> List<Row> {
 
   if first_row_with_line_break(text) is some(line) { fail TableError.line_break(file, line) }
 
-  csv.decode<Row>(text, ',', csv.RecordOptions { trim_cells: true }) catch failure {
+  options = csv.RecordOptions { trim_cells: true, allow_missing: ["lashings"] }
+  csv.decode<Row>(text, ',', options) catch failure {
     match failure {
       csv.ParseError(cause) => fail TableError.not_csv(file, cause)
       csv.RecordError(cause) => fail TableError.bad_cell(file, cause)
@@ -160,10 +169,16 @@ pub fn Tables.of(limits: [Limits], positions: [Position], rods: [Rod]) -> Tables
 
   // Sound tables are never refused.
   claim if fails {
-    repeats_tier(limits) or repeats_position(positions) or repeats_rod(rods) or any rod in rods {
-      not limits.any(row => row.bay == rod.bay and row.tier == rod.tier)
-    }
+    repeats_tier(limits)
+      or repeats_position(positions)
+      or repeats_rod(rods)
+      or names_missing_lashing(positions, rods)
+      or any rod in rods {
+        not limits.any(row => row.bay == rod.bay and row.tier == rod.tier)
+      }
   }
+
+  claim if succeeds { not names_missing_lashing(positions, rods) }
 
   // No row is made up, or borrowed from a neighbour.
   claim if succeeds {
@@ -182,11 +197,16 @@ pub fn Tables.of(limits: [Limits], positions: [Position], rods: [Rod]) -> Tables
   }
 
   by_tier = index_limits(limits)
-  Tables {
-    limits: by_tier,
-    positions: index_positions(positions),
-    lashings: index_rods(rods, by_tier),
+  by_row = index_positions(positions)
+  lashings = index_rods(rods, by_tier)
+  check_named_lashings(positions, lashings)
+  prove every key, found in lashings {
+    any rod in rods { rod.bay == key.0 and rod.lashing == key.1 }
+  } by {
+    prove has_row(rods, found[0])
   }
+
+  Tables { limits: by_tier, positions: by_row, lashings }
 }
 
 spec fn has_row<Row: Exact>(rows: [Row], row: Row) -> Bool {
@@ -209,6 +229,14 @@ spec fn repeats_rod(rods: [Rod]) -> Bool {
   any i, rod in rods {
     any j in 0..i {
       rods[j].bay == rod.bay and rods[j].lashing == rod.lashing and rods[j].name == rod.name
+    }
+  }
+}
+
+spec fn names_missing_lashing(positions: [Position], rods: [Rod]) -> Bool {
+  any position in positions {
+    any name in position.named_lashings() {
+      not any rod in rods { rod.bay == position.bay and rod.lashing == name }
     }
   }
 }
@@ -297,6 +325,21 @@ fn index_rods(rods: [Rod], limits: Map<(Int, Int), Limits>) -> Map<(Int, Text), 
   }
 
   index
+}
+
+fn check_named_lashings(positions: [Position], lashings: Map<(Int, Text), List<Rod>>)
+    fails TableError {
+  claim succeeds == every position in positions {
+    every name in position.named_lashings() { lashings.has((position.bay, name)) }
+  }
+
+  for position in positions {
+    for name in position.named_lashings() {
+      if not lashings.has((position.bay, name)) {
+        fail :lashing_without_rods(position.bay, position.row, name)
+      }
+    }
+  }
 }
 
 pub fn Tables.limits_for(self, bay: Int, tier: Int) -> Limits? {

@@ -276,3 +276,29 @@ test "a line break is refused in a column that's used, and in the header" {
   expect refusal().starts_with("{file}: a cell has a line break")
   expect refusal().ends_with("on line {i + 2}")
 }
+
+test "a row's lashings are read from between the semicolons, and it may name none" {
+  expect read().position(22, 4)?.lashings == ""
+  (cell, names) = each<(Text, List<Text>)>(
+    ("", []),
+    (" ; ;", []),
+    ("bridge", ["bridge"]),
+    ("deck;bridge", ["deck", "bridge"]),
+    ("\"; deck\t;; bridge ;deck\"", ["deck", "bridge"]),
+  )
+  add_column("positions.csv", "lashings", line => if line == 9 { cell } else { "" })
+  position = read().position(22, 4) else panic("it's on line 9")
+  expect Set.of(position.named_lashings().map(name => "{name}")) == Set.of(names)
+}
+
+test "a row can't name a lashing that its own bay doesn't have" {
+  (cell, name) = each(
+    ("deck;bridge", "bridge"),
+    ("Deck", "Deck"),
+    ("dec; deck", "dec"),
+    ("deck deck", "deck deck"),
+  )
+  add_column("positions.csv", "lashings", line => if line == 3 { cell } else { "deck" })
+  expect refusal()
+    == "positions.csv names the lashing {name} for bay 2, row 1, but rods.csv doesn't have it in that bay"
+}
