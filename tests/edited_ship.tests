@@ -75,3 +75,19 @@ test "quoted notes and Windows line endings lose no rod, and change no force" {
   expect worst(report, is_rod) == "102.8 kN in tier 84"
   expect worst(report, is_post) == "602.7 kN in tier 82"
 }
+
+// Adds row 5 to bay 22, one tier up, and a copy of the bridge that's anchored level with its base.
+fn add_pedestal() {
+  folder = grants.fake_folder()
+  folder.append("positions.csv", "22,05,84,32.0,7.5,24.6,11.985\n")
+  for line in lines_of("rods.csv").filter(line => line.starts_with("22,bridge,")) {
+    folder.append("rods.csv", "{line.replace("bridge", "pedestal").replace(",2.6,", ",0.0,")}\n")
+  }
+}
+
+fn high_cubes() -> List<Container> { boxes(4, 28_000, 2.896, from_tier: 84) }
+
+test "a stack on a pedestal isn't passed with a bridge that isn't there" {
+  add_pedestal()
+  expect solve(22, 5, "bridge", high_cubes()).verdict() == :unsolved
+}
