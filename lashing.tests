@@ -1,4 +1,4 @@
-import ./src/samples { amidships, box, ship }
+import ./src/samples { amidships, box, ship, ship_with }
 
 const heavy_sea = Motion {
   roll: Swing { degrees: 22.0, period_s: 24.0 },
@@ -82,4 +82,55 @@ test "a roll slackens half of the cross rods, and each is taut on one side or th
 test "the order of a stack's containers doesn't matter" {
   stack = stowed("bridge", [28, 24, 20, 8])
   expect containers(Stack { ..stack, containers: stack.containers.reversed() }) == containers(stack)
+}
+
+// The demo's bay 2 has the lashing `deck`, and bay 22 has `bridge` as well.
+data RowPlan { in_bay_2: Bool, is_raised: Bool, names_deck: Bool, names_bridge: Bool }
+
+type RowPlans = List<RowPlan> where 1 <= it.size <= 5
+
+fn RowPlan.names(self, name: Str) -> Bool {
+  (name == "deck" and @names_deck) or (name == "bridge" and @names_bridge and not @in_bay_2)
+}
+
+fn RowPlan.position(self, row: Int) -> Position {
+  Position {
+    bay: if @in_bay_2 { 2 } else { 22 },
+    row,
+    bottom_tier: if @is_raised { 84 } else { 82 },
+    forward_m: 32.0,
+    starboard_m: 2.5 * F64(row),
+    above_keel_m: if @is_raised { 24.6 } else { 22.0 },
+    length_m: 11.985,
+    lashings: ["deck", "bridge"].map(name => if @names(name) { " {name}" } else { "" }).join(";"),
+  }
+}
+
+fn RowPlan.may_use(self, name: Str, rows: [RowPlan]) -> Bool {
+  if @names("deck") or @names("bridge") { return @names(name) }
+  not rows.any(other => other.in_bay_2 == @in_bay_2 and other.is_raised != @is_raised)
+}
+
+test "a row gets forces with just the lashings that it may use, and they're the same forces" (
+  rows: RowPlans,
+  is_empty: Bool,
+) {
+  tables = ship_with(List.filled_by(rows.size, row => rows[row].position(row)))
+  for row, plan in rows {
+    position = plan.position(row)
+    alone = ship_with([Position { ..position, lashings: "" }])
+    tiers: List<Int> = if is_empty { [] } else { [position.bottom_tier, position.bottom_tier + 2] }
+    choices: List<Text?> = [none, "deck", "bridge", "tower"]
+    for lashing in choices {
+      stack = Stack { bay: position.bay, row, lashing, containers: tiers.map(tier => box(tier)) }
+      outcome = solve(tables, heavy_sea, [stack])[0].outcome
+      if lashing is some(name) and (name == "tower" or (name == "bridge" and plan.in_bay_2)) {
+        expect outcome == :unsolved(:unknown_lashing(name))
+      } else if lashing is some(name) and not plan.may_use(name, rows) {
+        expect outcome is :unsolved(_)
+      } else {
+        expect outcome == :solved(containers(stack, alone))
+      }
+    }
+  }
 }

@@ -129,3 +129,17 @@ pub proof fn no_rod_pushes(ship: Tables, design: Motion, stacks: [Stack]) {
     }
   }
 }
+
+// A stack with forces never has a lashing that its row leaves out of its list. And if any other row
+// of the bay starts at another tier, the stack's own row has to have named it.
+pub proof fn no_lashing_is_borrowed(ship: Tables, design: Motion, stacks: [Stack], other_row: Int) {
+  claim every i, report in solve(ship, design, stacks) {
+    if report.outcome is :solved(_) and stacks[i].lashing is some(name) {
+      stacks[i].position_in_bay(ship, stacks[i].row) is some(own)
+        and (own.named_lashings().has(name) or own.named_lashings().is_empty())
+        and if stacks[i].position_in_bay(ship, other_row) is some(other) {
+          own.named_lashings().has(name) or other.bottom_tier == own.bottom_tier
+        }
+    }
+  }
+}

@@ -17,6 +17,11 @@ pub fn ship(more_rods: [Rod] = []) -> Tables {
   )
 }
 
+// Returns the demo's ship, with these positions in place of her own.
+pub fn ship_with(positions: [Position]) -> Tables {
+  Tables.of(csv.decode<Limits>(limits_csv, ','), positions, csv.decode<Rod>(rods_csv, ','))
+}
+
 pub fn box(tier: Int, weight_kg: Int = 20_000) -> Container {
   Container { id: "box {tier}", tier, weight_kg, height_m: 2.6 }
 }

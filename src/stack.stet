@@ -353,6 +353,11 @@ pub spec fn Column.is_set_up_from(self, tables: Tables, stack: Stack) -> Bool {
     and are_fitted(@rods, stack.own_rods(tables), @levels)
 }
 
+// Returns one of the rows of the stack's bay.
+pub spec fn Stack.position_in_bay(self, tables: Tables, row: Int) -> Position? {
+  tables.position(@bay, row)
+}
+
 pub spec fn Stack.own_rods(self, tables: Tables) -> [Rod] {
   claim every rod in result { rod.bay == @bay and @lashing == rod.lashing }
 

@@ -36,7 +36,8 @@ pub data Position {
   lashings: Text = "",
 }
 
-internal fn Position.named_lashings(self) -> List<Str> {
+// Returns the names in `lashings`, without the spaces around them or any that's empty.
+pub fn Position.named_lashings(self) -> List<Str> {
   @lashings.split(';').map(name => name.trim()).filter(name => not name.is_empty())
 }
 
