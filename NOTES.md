@@ -1,7 +1,7 @@
 # Notes
 
 ## Open questions
-1. **Should a lashing be tied to the rows that it fits?** Any row may pick any of its bay's lashings, and the anchors move with its base. A stack on a pedestal one tier up that picks the demo's `bridge` gets a bridge 2.6 m too high, with no warning. For four 20 t boxes, a post then shows 405 kN in place of 558 kN.
+None.
 
 ## Rules that must always hold
 1. No rod in a final answer pushes: its tension is never negative.
@@ -12,6 +12,8 @@
 6. The forces balance: the deck and the rods take all that the sea puts on the boxes.
 7. The package only reads, and only from the folder that I hand it.
 8. In tables that are accepted, no line's row is lost.
+9. A stack is never given forces with a lashing that its row may not use.
+10. Which lashings a row may use decides only whether its stack is solved, and never its forces.
 
 ## Other rules
 - Wind and heave are left out.
@@ -33,5 +35,8 @@
 - Stacks don't lean on each other, and two plans for one position are solved separately.
 - Every container is 2.259 m across between its castings, and as long as its position. So two 20 ft boxes under a 40 ft one can't be described.
 - A rod in a tier that has no limits, or with a blank `lashing`, is an error in the tables.
+- A lashing that the row may not use is the stack's reason even if a container has a fault too. A bad motion comes before both.
+- The `lashings` column must be headed just so. One headed `Lashings` is ignored like any other, so its rows name none.
+- A lashing with a semicolon in its name can't be named for a row.
 - A line break in a cell is an LF or a CR, and is refused in the header too. A quote that's never closed is refused as bad CSV, with the line on which it opens.
 - A table that has lost its last rows, or the last digits of its last cell, can't be told from a whole one, and is accepted.

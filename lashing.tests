@@ -127,7 +127,7 @@ test "a row gets forces with just the lashings that it may use, and they're the 
       if lashing is some(name) and (name == "tower" or (name == "bridge" and plan.in_bay_2)) {
         expect outcome == :unsolved(:unknown_lashing(name))
       } else if lashing is some(name) and not plan.may_use(name, rows) {
-        expect outcome is :unsolved(_)
+        expect outcome == :unsolved(:lashing_not_for_row(name))
       } else {
         expect outcome == :solved(containers(stack, alone))
       }

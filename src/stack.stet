@@ -26,6 +26,7 @@ pub type Reason =
   | bad_motion
   | unknown_position
   | unknown_lashing(name: Text)
+  | lashing_not_for_row(name: Text)
   | no_limits(tier: Int)
   | bad_weight(tier: Int)
   | bad_height(tier: Int)
@@ -44,6 +45,8 @@ Reason is Shown {
       :bad_motion => "the motion needs angles of 0 to 90 degrees, periods above 0 and a finite axis"
       :unknown_position => "positions.csv doesn't have this bay and row"
       :unknown_lashing(name) => "rods.csv has no lashing called {name} in this bay"
+      :lashing_not_for_row(name) =>
+        "the lashings column of positions.csv doesn't name {name} for this row"
       :no_limits(tier) => "limits.csv doesn't have tier {tier} of this bay"
       :bad_weight(tier) => "the container in tier {tier} needs a weight above 0"
       :bad_height(tier) => "the container in tier {tier} needs a height above 0"
@@ -98,6 +101,8 @@ pub fn Column.of(tables: Tables, stack: Stack) -> Column fails Reason {
   claim if fails reason { reason.is_true_of(tables, stack) }
 
   position = tables.position(stack.bay, stack.row) else fail :unknown_position
+  if stack.lashing is some(name) and tables.bars(position, name) { fail :lashing_not_for_row(name) }
+
   rising = stack.containers.sorted_by(each => each.tier)
   levels = stow(tables, stack.bay, position, rising)
 
@@ -289,7 +294,9 @@ pub spec fn Stack.is_sound(self, tables: Tables) -> Bool {
   opaque
 
   tables.position(@bay, @row) is some(position)
-    and (if @lashing is some(name) { tables.rods(@bay, name) is not none })
+    and (if @lashing is some(name) {
+      tables.rods(@bay, name) is not none and tables.may_use(position, name)
+    })
     and every container in @containers {
       container.is_sound() and container.stands(tables, @bay, position, @containers)
     }
@@ -301,6 +308,10 @@ pub spec fn Reason.is_true_of(self, tables: Tables, stack: Stack) -> Bool {
   match self {
     :unknown_position => tables.position(stack.bay, stack.row) is none
     :unknown_lashing(name) => stack.lashing == name and tables.rods(stack.bay, name) is none
+    :lashing_not_for_row(name) => stack.lashing == name
+      and tables.rods(stack.bay, name) is not none
+      and tables.position(stack.bay, stack.row) is some(position)
+      and not tables.may_use(position, name)
     :rod_has_no_length(name) => stack.lashing is some(lashing)
       and tables.rods(stack.bay, lashing) is some(rods)
       and rods.any(rod => rod.name == name)

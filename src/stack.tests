@@ -116,6 +116,7 @@ test wording {
   :bad_motion                     => "the motion needs angles of 0 to 90 degrees, periods above 0 and a finite axis"
   :unknown_position               => "positions.csv doesn't have this bay and row"
   :unknown_lashing("bridge")      => "rods.csv has no lashing called bridge in this bay"
+  :lashing_not_for_row("bridge")  => "the lashings column of positions.csv doesn't name bridge for this row"
   :no_limits(84)                  => "limits.csv doesn't have tier 84 of this bay"
   :bad_weight(84)                 => "the container in tier 84 needs a weight above 0"
   :bad_height(84)                 => "the container in tier 84 needs a height above 0"

@@ -66,10 +66,20 @@ pub type Tables {
   limits: Map<(Int, Int), Limits>,
   positions: Map<(Int, Int), Position>,
   lashings: Map<(Int, Text), List<Rod>>,
+  stepped_bays: Set<Int>,  // The bays whose rows don't all start at the same tier.
 }
   claim every key, row in @limits { key == (row.bay, row.tier) }
   claim every key, position in @positions { key == (position.bay, position.row) }
   claim every key, rods in @lashings { is_lashing(rods, key.0, key.1) }
+  claim are_stepped(@stepped_bays, @positions)
+
+spec fn are_stepped(bays: Set<Int>, positions: Map<(Int, Int), Position>) -> Bool {
+  every _, own in positions {
+    bays.has(own.bay) == any _, other in positions {
+      other.bay == own.bay and other.bottom_tier != own.bottom_tier
+    }
+  }
+}
 
 // A report tells its rods apart by name, so two with one name would share a check.
 pub spec fn is_lashing(rods: [Rod], bay: Int, lashing: Str) -> Bool {
@@ -207,7 +217,7 @@ pub fn Tables.of(limits: [Limits], positions: [Position], rods: [Rod]) -> Tables
     prove has_row(rods, found[0])
   }
 
-  Tables { limits: by_tier, positions: by_row, lashings }
+  Tables { limits: by_tier, stepped_bays: find_stepped_bays(by_row), positions: by_row, lashings }
 }
 
 spec fn has_row<Row: Exact>(rows: [Row], row: Row) -> Bool {
@@ -343,6 +353,31 @@ fn check_named_lashings(positions: [Position], lashings: Map<(Int, Text), List<R
   }
 }
 
+fn find_stepped_bays(positions: Map<(Int, Int), Position>) -> Set<Int> {
+  claim are_stepped(result, positions)
+
+  var first_tiers = Map<Int, Int>(), stepped = Set<Int>()
+  for _, position in positions {
+    invariant every bay, tier in first_tiers {
+      any _, other in positions { other.bay == bay and other.bottom_tier == tier }
+    }
+
+    invariant every bay in stepped {
+      first_tiers.get(bay) is some(tier)
+        and any _, other in positions { other.bay == bay and other.bottom_tier != tier }
+    }
+
+    invariant every key, done in positions {
+      _rest.has(key) or stepped.has(done.bay) or first_tiers.get(done.bay) == done.bottom_tier
+    }
+
+    first_tier = first_tiers.get_or_insert(position.bay, position.bottom_tier)
+    if first_tier != position.bottom_tier { stepped.add(position.bay) }
+  }
+
+  stepped
+}
+
 pub fn Tables.limits_for(self, bay: Int, tier: Int) -> Limits? {
   claim if result is some(row) { row.bay == bay and row.tier == tier }
 
@@ -360,6 +395,26 @@ internal fn Tables.rods(self, bay: Int, lashing: Str) -> List<Rod>? {
   claim if result is some(rods) { is_lashing(rods, bay, lashing) }
 
   @lashings.get((bay, lashing))
+}
+
+// Returns true if the bay has this lashing, but it isn't one for this row. Anchors are measured
+// from a stack's own base, so rows that start at different tiers can't be taken to share them.
+internal fn Tables.bars(self, position: Position, lashing: Str) -> Bool {
+  proved require identical(@position(position.bay, position.row), some(position))
+
+  claim result == (@rods(position.bay, lashing) is not none and not @may_use(position, lashing))
+
+  if not @lashings.has((position.bay, lashing)) { return false }
+  named = position.named_lashings()
+  if not named.is_empty() { return not named.has(lashing) }
+  @stepped_bays.has(position.bay)
+}
+
+internal spec fn Tables.may_use(self, position: Position, lashing: Str) -> Bool {
+  position.named_lashings().has(lashing)
+    or (position.named_lashings().is_empty() and every _, other in @positions {
+      if other.bay == position.bay { other.bottom_tier == position.bottom_tier }
+    })
 }
 
 // Returns the bay's next tier above this one. Ships differ in how they number their tiers.

@@ -1,6 +1,6 @@
 // Edits the demo's files as a planner would, and follows each edit through to a stack's forces.
 import grants
-import lashing { Check, Container, Motion, Part, Report, Stack, Swing }
+import lashing { Check, Container, Motion, Outcome, Part, Report, Stack, Swing }
 import system { FakeDisk }
 
 const demo_files = embed "../demo/ship/"
@@ -60,6 +60,8 @@ fn worst(report: Report, is_wanted: fn(Part) -> Bool) -> Text {
 
 fn is_rod(part: Part) -> Bool { part is :rod(_) }
 
+fn is_twistlock(part: Part) -> Bool { part is :twistlock(_) }
+
 fn is_post(part: Part) -> Bool { part is :corner_post(_) }
 
 test "quoted notes and Windows line endings lose no rod, and change no force" {
@@ -89,5 +91,74 @@ fn high_cubes() -> List<Container> { boxes(4, 28_000, 2.896, from_tier: 84) }
 
 test "a stack on a pedestal isn't passed with a bridge that isn't there" {
   add_pedestal()
-  expect solve(22, 5, "bridge", high_cubes()).verdict() == :unsolved
+  expect solve(22, 5, "bridge", high_cubes()).outcome == not_for_row("bridge")
+}
+
+fn not_for_row(name: Text) -> Outcome { :unsolved(:lashing_not_for_row(name)) }
+
+test "in a bay with a pedestal, rows that name no lashings stand on twistlocks alone" {
+  add_pedestal()
+  expect solve(22, 3, "bridge", boxes(4, 25_000)).outcome == not_for_row("bridge")
+
+  report = solve(22, 5, none, boxes(2, 25_000, from_tier: 84))
+  expect report.verdict() == :holds
+  expect worst(report, is_twistlock) == "12.1 kN in tier 84"
+  expect worst(report, is_post) == "238.9 kN in tier 84"
+}
+
+// Adds the pedestal, and names the lashings of each of bay 22's rows and of bay 2, row 1.
+fn name_lashings(in_bay_2: Text = "") {
+  add_pedestal()
+  add_column("positions.csv", "lashings", line => match line.split(',').list() {
+    ["22", "05", ..] => "pedestal"
+    ["22", ..] => "deck; bridge"
+    ["02", "01", ..] => in_bay_2
+    else => ""
+  })
+}
+
+test "with its own lashing the pedestal's stack is overloaded, and it may use no other" {
+  name_lashings()
+  report = solve(22, 5, "pedestal", high_cubes())
+  expect report.verdict() == :overloaded
+  expect worst(report, is_twistlock) == "258.6 kN in tier 84"
+  expect worst(report, is_post) == "886.9 kN in tier 84"
+
+  expect solve(22, 5, "bridge", high_cubes()).outcome == not_for_row("bridge")
+  expect solve(22, 5, "bridge", []).outcome == not_for_row("bridge")
+}
+
+test "a row beside the pedestal uses the lashings that it names, and no other" {
+  name_lashings()
+  stack = boxes(4, 25_000)
+  report = solve(22, 3, "bridge", stack)
+  expect report.verdict() == :holds
+  expect worst(report, is_rod) == "102.8 kN in tier 84"
+  expect worst(report, is_post) == "602.7 kN in tier 82"
+
+  expect solve(22, 3, "pedestal", stack).outcome == not_for_row("pedestal")
+  expect solve(22, 3, "tower", stack).outcome == :unsolved(:unknown_lashing("tower"))
+}
+
+test "a level bay's rows needn't name their lashings" {
+  before = solve(2, 1, "deck", boxes(3, 20_000))
+  name_lashings()
+  report = solve(2, 1, "deck", boxes(3, 20_000))
+  expect report == before and report.verdict() == :holds
+  expect worst(report, is_rod) == "62.2 kN in tier 82"
+  expect worst(report, is_twistlock).starts_with("47.9 kN")
+}
+
+test "a row that names another bay's lashing is an error in the tables" {
+  name_lashings(in_bay_2: "deck;bridge")
+  expect lashing.read_tables(grants.fake_folder().readable) fails :lashing_without_rods(
+    2,
+    1,
+    "bridge",
+  )
+}
+
+test "a lashing that the row may not use is the reason, even if a container has a fault too" {
+  name_lashings()
+  expect solve(22, 5, "bridge", boxes(1, 0)).outcome == not_for_row("bridge")
 }
