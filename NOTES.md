@@ -1,7 +1,7 @@
 # Notes
 
 ## Open questions
-None.
+1. **Should a ditto mark in rods.csv's `lashing` column be refused?** A spreadsheet saves one as `""""`, which is a quoted cell on one line, so it's accepted. The rod then belongs to a lashing called `"`, and is left off the stacks that it was meant for, as it is if the name is misspelled.
 
 ## Rules that must always hold
 1. No rod in a final answer pushes: its tension is never negative.
