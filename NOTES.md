@@ -1,7 +1,7 @@
 # Notes
 
 ## Open questions
-1. **Should a ditto mark in rods.csv's `lashing` column be refused?** A spreadsheet saves one as `""""`, which is a quoted cell on one line, so it's accepted. The rod then belongs to a lashing called `"`, and is left off the stacks that it was meant for, as it is if the name is misspelled.
+1. **Should a stack whose row isn't in positions.csv take shelter away?** Today it doesn't. It's unsolved and has no position, so it's nobody's neighbour. If it was meant as a second plan for the next row, the first plan still shelters.
 
 ## Rules that must always hold
 1. No rod in a final answer pushes: its tension is never negative.
@@ -9,14 +9,22 @@
 3. Every stack that I pass in gets its forces, or a named reason why not.
 4. A box is judged by the table row for its own bay and tier.
 5. Any force above that row's limit is flagged, and a stack with such a force, or with no answer, is never said to hold.
-6. The forces balance: the deck and the rods take all that the sea puts on the boxes.
+6. The forces balance: the deck and the rods take all that the sea and the wind put on the boxes.
 7. The package only reads, and only from the folder that I hand it.
 8. In tables that are accepted, no line's row is lost.
 9. A stack is never given forces with a lashing that its row may not use.
-10. Which lashings a row may use decides only whether its stack is solved, and never its forces.
+10. Which lashings a row may use decides only whether its stack is solved, and never that stack's forces. A stack that's refused for its lashing shelters no other.
+11. No part of a box is spared the wind unless every neighbour has a box beside it at that height, and there's at least one.
+12. With no wind, a stack's forces and verdict come from the sea alone, whatever else is in the call.
+13. The order of the stacks changes no answer.
 
 ## Other rules
-- Wind and heave are left out.
+- Heave is left out.
+- The wind's speed must be from 0 to 100 m/s, and is 0 if it's left out. Otherwise every stack is unsolved, with `:bad_wind`. A bad roll, pitch or axis comes first.
+- Rolled to starboard, the wind comes from port, and rolled to port, from starboard, even if the roll is 0°. Upright there's none.
+- A box takes 0.0006125 × speed² kN/m² on its position's length times its unsheltered height. That acts straight across the deck, at the centre of the unsheltered area, and each end takes half.
+- A stack's neighbours are those in the same call and bay that are more than 0 m and at most 3 m to windward. A billionth of a metre more is allowed for rounding, so that rows at 1.4 m and 4.4 m are neighbours. Their `forward_m` isn't compared.
+- A neighbour covers the heights from its base to the top of its top box. It covers nothing if it's empty, if its position is shorter, or if it's refused for its lashing or its boxes, which includes `:rod_has_no_length`. One that's overloaded, or unsolved with `:overflow` or `:dropped_rod_stretched`, still shelters.
 - Full roll and full pitch come together, which is harsher than most class rules.
 - There's no twistlock play or rod pretension, so a rod is stretched by racking alone. A steep rod isn't refused.
 - The spec's "permitted loads by bay and tier" are the rod tension, the racking of the ends and sides, and the weight that a tier carries.
@@ -32,10 +40,10 @@
 - A stack is unsolved if a force, or the stiffness of a joint with its rods, is too large for a float.
 - An empty stack holds, if its position, its lashing and the motion are valid.
 - A motion needs angles of 0 to 90 degrees and periods above 0, even for an angle of 0. Otherwise every stack is unsolved.
-- Stacks don't lean on each other, and two plans for one position are solved separately.
+- Stacks don't lean on each other, and two plans for one position don't affect each other.
 - Every container is 2.259 m across between its castings, and as long as its position. So two 20 ft boxes under a 40 ft one can't be described.
-- A rod in a tier that has no limits, or with a blank `lashing`, is an error in the tables.
-- A lashing that the row may not use is the stack's reason even if a container has a fault too. A bad motion comes before both.
+- A rod in a tier that has no limits, or whose `lashing` is blank or has only quote marks (") and spaces, is an error in the tables. Any other ditto mark, such as a curly quote, is taken for a name.
+- A lashing that the row may not use is the stack's reason even if a container has a fault too. A bad motion or wind comes before both.
 - The `lashings` column must be headed just so. One headed `Lashings` is ignored like any other, so its rows name none.
 - A lashing with a semicolon in its name can't be named for a row.
 - A line break in a cell is an LF or a CR, and is refused in the header too. A quote that's never closed is refused as bad CSV, with the line on which it opens.
