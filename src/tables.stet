@@ -8,8 +8,12 @@ pub type Finite = F64 where it.is_finite(), "must be a finite number"
 pub type Positive = F64 where it > 0.0 and it.is_finite(), "must be above 0"
 pub type Limit = F64 where it >= 0.0 and it.is_finite(), "must be 0 or more"
 
-// A rod with a blank lashing would be left off the stacks that it was meant for, without a word.
-pub type LashingName = Text where not it.is_blank(), "can't be blank"
+// A rod whose lashing is blank, or a ditto mark, would be left off the stacks that it was meant
+// for, without a word.
+pub type LashingName = Filled where not is_ditto(it), "can't be a ditto mark"
+type Filled = Text where not it.is_blank(), "can't be blank"
+
+fn is_ditto(name: Str) -> Bool { name.split('"').all(part => part.is_blank()) }
 
 // A row of limits.csv, which applies to any container in this bay and tier.
 pub data Limits {

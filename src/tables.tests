@@ -172,6 +172,27 @@ test "a rod whose lashing is left blank is refused" {
   expect refusal() == "rods.csv: lashing: can't be blank, on line 26"
 }
 
+// A spreadsheet saves a ditto mark as four quote marks.
+test "a rod whose lashing is a ditto mark is refused, as a blank one is" {
+  (cell, fault) = each(
+    ("", "blank"),
+    (`""""`, "a ditto mark"),
+    (`""""""`, "a ditto mark"),
+    (`" "" "" "`, "a ditto mark"),
+  )
+  var lines = lines_of("rods.csv")
+  lines[24] = lines[24].replace("bridge", cell)
+  Fs.files["rods.csv"] = concat([lines.join("\n")])
+  expect read() fails :bad_cell("rods.csv", csv.RecordError { column: "lashing", line: 25, .. })
+  expect refusal() == "rods.csv: lashing: can't be {fault}, on line 25"
+}
+
+test "a lashing's name may have quote marks in it, but needs something else too" {
+  append("rods.csv", `22,"9'6""",long,86,bottom,aft_port,1.0,0.0,68000`)
+  expect read().rods(22, `9'6"`)?.size == 1
+  expect LashingName.of(each("", `"`, `""`, ` " `)) is none
+}
+
 test "no cell that says where a row belongs, or what it holds, may be blank" {
   (file, header, row) = each(
     ("limits.csv", limits_header, "30,82,1,1,1,1,1,1"),
