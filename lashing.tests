@@ -52,6 +52,23 @@ test "an impossible motion is every stack's reason" {
   expect reports.map(each => each.outcome) == [:unsolved(:bad_motion), :unsolved(:bad_motion)]
 }
 
+test "a wind outside 0 to 100 m/s is every stack's reason, unless the motion is bad too" {
+  stacks = [stowed("deck", [20]), stowed(none, []), Stack { ..stowed("tower", [0]), row: 9 }]
+  storm = Motion { ..heavy_sea, wind_m_per_s: each(100.5, -1.0, -1e-9, F64.nan(), F64.infinity()) }
+  (design, reason) = each(
+    (storm, Reason.bad_wind),
+    (Motion { ..storm, roll: Swing { degrees: 91.0, period_s: 24.0 } }, Reason.bad_motion),
+    (Motion { ..storm, pitch: Swing { degrees: 4.0, period_s: 0.0 } }, Reason.bad_motion),
+    (Motion { ..storm, axis_m: F64.nan() }, Reason.bad_motion),
+  )
+  expect solve(ship(), design, stacks).count(each => each.outcome == :unsolved(reason)) == 3
+}
+
+test "a wind at either end of its range is accepted" {
+  design = Motion { ..heavy_sea, wind_m_per_s: each(0.0, -0.0, 100.0) }
+  expect solve(ship(), design, [stowed("deck", [20])])[0].verdict() == :holds
+}
+
 test "a weight is judged by its own bay and tier, to the kilogram" {
   at_limit = [box(82, 5_000), box(84, 5_000), box(86, 5_000), box(88, 20_000)]
   over = at_limit[..3] + [box(88, 20_001)]

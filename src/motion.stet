@@ -15,8 +15,9 @@ pub fn weight_kn(kg: F64) -> F64 {
 pub data Swing { degrees: F64, period_s: F64 }
 
 // The design roll and pitch. The ship rolls about her centreline and pitches about the point that
-// the tables measure `forward_m` from, both at `axis_m` above the keel.
-pub data Motion { roll: Swing, pitch: Swing, axis_m: F64 }
+// the tables measure `forward_m` from, both at `axis_m` above the keel. The wind blows from
+// abeam, on whichever side the roll lifts.
+pub data Motion { roll: Swing, pitch: Swing, axis_m: F64, wind_m_per_s: F64 = 0.0 }
 
 pub data Point { forward_m: F64, starboard_m: F64, above_keel_m: F64 }
 
@@ -53,6 +54,12 @@ pub fn Motion.is_valid(self) -> Bool {
   @roll.is_valid() and @pitch.is_valid() and @axis_m.is_finite()
 }
 
+pub fn Motion.has_valid_wind(self) -> Bool {
+  claim result == @has_sound_wind()
+
+  0.0 <= @wind_m_per_s <= 100.0
+}
+
 // Returns what gravity and inertia together do to a mass at this point. The ship is still for an
 // instant at the end of a swing, so there's no centrifugal force.
 internal fn Motion.acceleration(self, attitude: Attitude, at: Point) -> Force {
@@ -73,7 +80,8 @@ internal fn Motion.acceleration(self, attitude: Attitude, at: Point) -> Force {
 
 fn Swing.frequency_squared(self) -> F64 { (tau / @period_s).powi(2) }
 
-// This is for claims. It gives the ranges again, so that a slip in `is_valid` is caught.
+// The definitions below are for claims. They give the ranges again, so that a slip above is caught.
+
 pub spec fn Motion.is_sound(self) -> Bool {
   0.0 <= @roll.degrees <= 90.0
     and 0.0 <= @pitch.degrees <= 90.0
@@ -83,3 +91,5 @@ pub spec fn Motion.is_sound(self) -> Bool {
     and @pitch.period_s.is_finite()
     and @axis_m.is_finite()
 }
+
+pub spec fn Motion.has_sound_wind(self) -> Bool { @wind_m_per_s >= 0.0 and @wind_m_per_s <= 100.0 }

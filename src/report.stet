@@ -41,7 +41,10 @@ pub fn solve_stack(tables: Tables, motion: Motion, stack: Stack) -> Report {
 fn solve_containers(tables: Tables, motion: Motion, stack: Stack) -> List<ContainerReport>
     fails Reason {
   claim if fails reason { is_fault(reason, tables, motion, stack) }
-  claim if succeeds { motion.is_sound() and stack.is_sound(tables) }
+  claim if succeeds {
+    motion.is_sound() and motion.has_sound_wind() and stack.is_sound(tables)
+  }
+
   claim if succeeds { accounts_for(result, stack) }
   claim if succeeds {
     every each in result { each.is_judged_in(tables, stack.bay) }
@@ -53,6 +56,7 @@ fn solve_containers(tables: Tables, motion: Motion, stack: Stack) -> List<Contai
   }
 
   if not motion.is_valid() { fail :bad_motion }
+  if not motion.has_valid_wind() { fail :bad_wind }
   solve_column(Column.of(tables, stack), motion)
 }
 
@@ -105,6 +109,7 @@ pub spec fn Report.answers(self, tables: Tables, motion: Motion, stack: Stack) -
   @bay == stack.bay and @row == stack.row and match @outcome {
     :unsolved(reason) => is_fault(reason, tables, motion, stack)
     :solved(found) => motion.is_sound()
+      and motion.has_sound_wind()
       and stack.is_sound(tables)
       and accounts_for(found, stack)
       and is_worked_out_from(found, tables, motion, stack)
@@ -117,11 +122,12 @@ pub spec fn Report.answers(self, tables: Tables, motion: Motion, stack: Stack) -
 spec fn is_fault(reason: Reason, tables: Tables, motion: Motion, stack: Stack) -> Bool {
   opaque
 
+  if not motion.is_sound() { return reason is :bad_motion }
+  if not motion.has_sound_wind() { return reason is :bad_wind }
   match reason {
-    :bad_motion => not motion.is_sound()
-    :overflow => motion.is_sound() and stack.is_sound(tables)
-    :dropped_rod_stretched(name) => motion.is_sound()
-      and stack.is_sound(tables)
+    :bad_motion | :bad_wind => false
+    :overflow => stack.is_sound(tables)
+    :dropped_rod_stretched(name) => stack.is_sound(tables)
       and any rod in stack.own_rods(tables) { rod.name == name }
     else => reason.is_true_of(tables, stack)
   }

@@ -24,6 +24,7 @@ pub data Stack { bay: Int, row: Int, lashing: Text?, containers: List<Container>
 // Why a stack couldn't be solved.
 pub type Reason =
   | bad_motion
+  | bad_wind
   | unknown_position
   | unknown_lashing(name: Text)
   | lashing_not_for_row(name: Text)
@@ -43,6 +44,7 @@ Reason is Shown {
   fn text(self) -> Text {
     match self {
       :bad_motion => "the motion needs angles of 0 to 90 degrees, periods above 0 and a finite axis"
+      :bad_wind => "the wind needs a speed of 0 to 100 m/s"
       :unknown_position => "positions.csv doesn't have this bay and row"
       :unknown_lashing(name) => "rods.csv has no lashing called {name} in this bay"
       :lashing_not_for_row(name) =>

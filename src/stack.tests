@@ -114,6 +114,7 @@ fn wording(reason: Reason) -> Text { "{reason}" }
 
 test wording {
   :bad_motion                     => "the motion needs angles of 0 to 90 degrees, periods above 0 and a finite axis"
+  :bad_wind                       => "the wind needs a speed of 0 to 100 m/s"
   :unknown_position               => "positions.csv doesn't have this bay and row"
   :unknown_lashing("bridge")      => "rods.csv has no lashing called bridge in this bay"
   :lashing_not_for_row("bridge")  => "the lashings column of positions.csv doesn't name bridge for this row"
