@@ -20,6 +20,7 @@ fn acting(attitude: Attitude, loads: [(Part, F64)]) -> Forces {
     loads: loads.map(((part, kn)) => Load { part, kn }),
     feet: [Force {}; 4],
     slack_rods: [],
+    wind_kn: 0.0,
   }
 }
 

@@ -5,6 +5,10 @@
 // is the deck, and joint n is the top of the nth container, and so the bottom of the next.
 import ./force { End, Force }
 import ./stack { Column, FittedRod, Reason }
+import ./wind { Wind }
+
+// What's put on one container. The sea's force acts at its centre of gravity.
+pub data Loading { sea: Force, wind: Wind = Wind {} }
 
 pub type Tension = taut(kn: F64) | slack
 
@@ -17,8 +21,8 @@ pub fn Tension.kn(self) -> F64 {
   if self is :taut(kn) { kn } else { 0.0 }
 }
 
-// Returns the tension in each of the column's rods, given the force on each of its containers.
-pub fn tensions(column: Column, loads: [Force]) -> List<Tension> fails Reason {
+// Returns the tension in each of the column's rods, given the forces on each of its containers.
+pub fn tensions(column: Column, loads: [Loading]) -> List<Tension> fails Reason {
   require loads.size == column.levels.size
 
   claim terminates
@@ -57,7 +61,7 @@ pub fn tensions(column: Column, loads: [Force]) -> List<Tension> fails Reason {
 
 // If the containers are thrown opposite ways, dropping one rod can stretch another that was dropped
 // already. That one can't be added back, and the forces would be wrong without it.
-fn check_slack(column: Column, loads: [Force], rods: [Tension]) fails Reason {
+fn check_slack(column: Column, loads: [Loading], rods: [Tension]) fails Reason {
   require loads.size == column.levels.size, rods.size == column.rods.size
 
   claim if fails reason { reason.is_from_solving(column) }
@@ -84,7 +88,7 @@ fn drop_pushing(rods: [Tension]) -> List<Tension> {
 }
 
 // Solves the stack as if each rod that's still taut could push as well as pull.
-fn solve(column: Column, loads: [Force], rods: [Tension]) -> List<Tension> fails Reason {
+fn solve(column: Column, loads: [Loading], rods: [Tension]) -> List<Tension> fails Reason {
   require loads.size == column.levels.size, rods.size == column.rods.size
 
   claim if succeeds { result.size == rods.size }
@@ -98,7 +102,7 @@ fn solve(column: Column, loads: [Force], rods: [Tension]) -> List<Tension> fails
 
 // Sways the stack against its taut rods, and returns the tension that this would give each rod,
 // whether it's taut or not.
-fn stretch_kn(column: Column, loads: [Force], rods: [Tension]) -> List<F64> fails Reason {
+fn stretch_kn(column: Column, loads: [Loading], rods: [Tension]) -> List<F64> fails Reason {
   require loads.size == column.levels.size, rods.size == column.rods.size
 
   claim if succeeds { result.size == rods.size }
@@ -117,7 +121,7 @@ fn stretch_kn(column: Column, loads: [Force], rods: [Tension]) -> List<F64> fail
 }
 
 // Returns how far each joint of one end moves to starboard, in metres.
-fn sway(column: Column, loads: [Force], rods: [Tension], end: End) -> List<F64> fails Reason {
+fn sway(column: Column, loads: [Loading], rods: [Tension], end: End) -> List<F64> fails Reason {
   require loads.size == column.levels.size, rods.size == column.rods.size
 
   claim if succeeds { result.size == column.levels.size + 1 }
@@ -125,8 +129,14 @@ fn sway(column: Column, loads: [Force], rods: [Tension], end: End) -> List<F64> 
   // Each end takes half of a container's load, and splits it between its top and its bottom.
   var push = List.filled(column.levels.size + 1, 0.0)
   for i, level in column.levels {
-    push[i] += loads[i].starboard / 2.0 * (1.0 - level.container.centre_of_gravity)
-    push[i + 1] += loads[i].starboard / 2.0 * level.container.centre_of_gravity
+    Loading { sea, wind } = loads[i]
+    for (kn, centre) in [
+      (sea.starboard, level.container.centre_of_gravity),
+      (wind.starboard_kn, wind.centre),
+    ] {
+      push[i] += kn / 2.0 * (1.0 - centre)
+      push[i + 1] += kn / 2.0 * centre
+    }
   }
 
   var hold = List.filled(column.levels.size + 1, 0.0)

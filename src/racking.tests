@@ -19,10 +19,12 @@ fn cross_rod(tier: Int, corner: Corner) -> Rod {
   }
 }
 
+fn thrown(kns: [F64]) -> List<Loading> { kns.map(kn => Loading { sea: Force { starboard: kn } }) }
+
 // Pushes each container to starboard by so many kN.
 fn pushed(rods: [Rod], kns: [F64]) -> List<Tension> {
   stack = amidships("test", List.filled_by(kns.size, i => box(82 + 2 * i)))
-  tensions(Column.of(ship(rods), stack), kns.map(kn => Force { starboard: kn }))
+  tensions(Column.of(ship(rods), stack), thrown(kns))
 }
 
 test "the rod that would push is dropped, and the other takes its share" {
@@ -50,7 +52,7 @@ test "dropping one rod can slacken another" {
   // The upper rod pushes, which at first keeps the lower joint to starboard.
   rods = [cross_rod(82, :aft_starboard), cross_rod(84, :aft_starboard)]
   column = Column.of(ship(rods), amidships("test", [box(82), box(84)]))
-  loads = [Force { starboard: 400.0 }, Force { starboard: -220.0 }]
+  loads = thrown([400.0, -220.0])
   first = solve(column, loads, [:taut(0.0), :taut(0.0)])
   expect first[0].kn() > 0.0 and first[1].kn() < 0.0
   expect tensions(column, loads) == [:slack, :slack]

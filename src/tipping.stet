@@ -1,9 +1,10 @@
 // Carries the forces down a stack from its top, once the rods' tensions are known.
 import ./force { Corner, End, Force, Side }
 import ./motion { Attitude, Motion, weight_kn }
-import ./racking { Tension }
+import ./racking { Loading, Tension }
 import ./stack { Column, FittedRod, Level, Reason, width_m }
 import ./tables { Casting }
+import ./wind { Wind }
 
 // What a force acts on. Each part belongs to one container.
 pub type Part =
@@ -30,8 +31,15 @@ Part is Shown {
 pub data Load { part: Part, kn: F64 }
 
 // The forces on one container, with the ship in one attitude. `feet` has what each bottom corner
-// puts on the twistlock under it, in the order of `Corner.all`. A slack rod's load is 0.
-pub data Forces { attitude: Attitude, loads: List<Load>, feet: Corners, slack_rods: List<Text> }
+// puts on the twistlock under it, in the order of `Corner.all`. A slack rod's load is 0. `wind_kn`
+// is the wind's force on its side, toward the side that the ship is rolled to, and has no limit.
+pub data Forces {
+  attitude: Attitude,
+  loads: List<Load>,
+  feet: Corners,
+  slack_rods: List<Text>,
+  wind_kn: F64,
+}
 
 pub type Corners = [Force; 4]
 
@@ -42,9 +50,12 @@ pub spec fn Load.is_sound(self) -> Bool {
 }
 
 pub spec fn Forces.is_sound(self) -> Bool {
-  (every load in @loads { load.is_sound() }) and every foot in @feet {
-    foot.forward.is_finite() and foot.starboard.is_finite() and foot.up.is_finite()
-  }
+  @wind_kn.is_finite()
+    and @wind_kn >= 0.0
+    and (every load in @loads { load.is_sound() })
+    and every foot in @feet {
+      foot.forward.is_finite() and foot.starboard.is_finite() and foot.up.is_finite()
+    }
 }
 
 pub spec fn has_load_on(loads: [Load], part: Part) -> Bool {
@@ -81,11 +92,12 @@ pub fn forces(column: Column, motion: Motion, attitude: Attitude) -> List<Forces
     every i, each in result { has_own_rods(each.loads, column, i) }
   }
 
-  inertia = column.levels.map(level => {
-    motion.acceleration(attitude, level.centre) * (F64(level.container.weight_kg) / 1000.0)
+  loadings = column.levels.map(level => Loading {
+    sea: motion.acceleration(attitude, level.centre) * (F64(level.container.weight_kg) / 1000.0),
+    wind: Wind.on(level, column, motion, attitude.roll),
   })
 
-  tensions = racking.tensions(column, inertia)
+  tensions = racking.tensions(column, loadings)
   pulls = List.filled_by(tensions.size, i => Pull { fitted: column.rods[i], tension: tensions[i] })
 
   var found = List<Forces>(), above: Corners = [Force {}; 4], carried_kg = 0.0
@@ -97,7 +109,7 @@ pub fn forces(column: Column, motion: Motion, attitude: Attitude) -> List<Forces
     }
 
     hooked = pulls.filter(pull => pull.fitted.level == i)
-    body = carry(level, column.length_m, inertia[i], with_rods(above, hooked, :top))
+    body = carry(level, column.length_m, loadings[i], with_rods(above, hooked, :top))
     feet = with_rods(body.bottom, hooked, :bottom)
     carried_kg += F64(level.container.weight_kg)
 
@@ -114,8 +126,11 @@ pub fn forces(column: Column, motion: Motion, attitude: Attitude) -> List<Forces
       fail :overflow
     }
 
+    wind_kn = loadings[i].wind.starboard_kn.abs()
+    if not wind_kn.is_finite() { fail :overflow }
+
     slack_rods = hooked.filter(pull => pull.tension is :slack).map(pull => pull.fitted.rod.name)
-    found.push(Forces { attitude, loads, feet, slack_rods })
+    found.push(Forces { attitude, loads, feet, slack_rods, wind_kn })
     above = feet
   }
 
@@ -138,15 +153,19 @@ fn with_rods(corners: Corners, pulls: [Pull], casting: Casting) -> Corners {
 data Body { top: Corners, bottom: Corners, end_racking: [F64; 2], side_racking: [F64; 2] }
 
 // Balances one container, given its own load and the forces on its top corners.
-fn carry(level: Level, length_m: F64, own: Force, top: Corners) -> Body {
+fn carry(level: Level, length_m: F64, loading: Loading, top: Corners) -> Body {
   var across = [0.0; 2], along = [0.0; 2]
   for corner in Corner.all {
     across[Int(corner.end)] += top[Int(corner)].starboard
     along[Int(corner.side)] += top[Int(corner)].forward
   }
 
+  wind = Force { starboard: loading.wind.starboard_kn }
+  own = loading.sea + wind
+
   // This is the share of its own load that acts at the top of each wall.
-  raised = own * (level.container.centre_of_gravity / 2.0)
+  raised =
+    loading.sea * (level.container.centre_of_gravity / 2.0) + wind * (loading.wind.centre / 2.0)
   end_racking = [across[0] + raised.starboard, across[1] + raised.starboard]
   side_racking = [along[0] + raised.forward, along[1] + raised.forward]
 

@@ -171,6 +171,28 @@ fn World.inertia(self, attitude: Attitude, box: Container) -> Push {
   }
 }
 
+fn World.wind(self, attitude: Attitude, box: Container) -> List<Push> {
+  leeward = match attitude.roll {
+    :to_port => -1.0
+    :upright => return []
+    :to_starboard => 1.0
+  }
+
+  kn_per_m = 0.98 * (@motion.wind_m_per_s / 40.0).powi(2) * @position.length_m
+  z = @height_of(box.tier) + box.height_m / 2.0
+  [Push { tier: box.tier, y: 0.0, z, fx: 0.0, fy: leeward * kn_per_m * box.height_m, fz: 0.0 }]
+}
+
+// Returns all that the sea and the wind put on the boxes.
+fn World.pushes(self, attitude: Attitude) -> List<Push> {
+  @boxes.flat_map(box => @wind(attitude, box) + [@inertia(attitude, box)])
+}
+
+// Returns the share of a push that its box takes at its top.
+fn World.top_share(self, push: Push) -> F64 {
+  (push.z - @height_of(push.tier)) / @boxes[push.tier].height_m
+}
+
 fn joint(rod: Rod) -> Int {
   rod.tier + if rod.casting is :top { 1 } else { 0 }
 }
@@ -210,14 +232,15 @@ fn World.tensions(self, own: [Push], end: F64, rods: [Rod]) -> List<F64> {
         box.closed_end_kn_per_m
       }
 
-      for (near, far, share) in [
-        (i, i + 1, 1.0 - box.centre_of_gravity),
-        (i + 1, i, box.centre_of_gravity),
-      ] {
+      for (near, far) in [(i, i + 1), (i + 1, i)] {
         rows[near][near] += frame
         rows[near][far] -= frame
-        rows[near][n + 1] += own[i].fy / 2.0 * share
       }
+    }
+
+    for push in own {
+      rows[push.tier][n + 1] += push.fy / 2.0 * (1.0 - @top_share(push))
+      rows[push.tier + 1][n + 1] += push.fy / 2.0 * @top_share(push)
     }
 
     for i, rod in rods {
@@ -261,7 +284,7 @@ fn World.lift(self, corner: Corner, z: F64, own: [Push], pulls: [Push]) -> F64 {
 
 // Returns the force on each part of each tier.
 fn World.expected(self, attitude: Attitude) -> Map<(Int, Part), F64> {
-  own = @boxes.map(box => @inertia(attitude, box))
+  own = @pushes(attitude)
   var found = Map<(Int, Part), F64>()
   for corner in Corner.all {
     rods = @rods.filter(rod => rod.corner.end == corner.end)
@@ -272,21 +295,17 @@ fn World.expected(self, attitude: Attitude) -> Map<(Int, Part), F64> {
       found[(rods[i].tier, :rod(rods[i].name))] = kn
     }
 
-    for tier, box in @boxes {
+    for tier in 0..@boxes.size {
       (base, top) = (@height_of(tier), @height_of(tier + 1))
       hooked = pulls.filter(pull => pull.tier >= tier)
       higher = hooked.filter(pull => pull.z > base)
-      at_top = @lift(corner, top, own[tier + 1..], higher)
-      at_base = @lift(corner, base, own[tier..], higher)
-      swaying = own[tier + 1..] + [
-        Push {
-          ..own[tier],
-          fx: own[tier].fx * box.centre_of_gravity,
-          fy: own[tier].fy * box.centre_of_gravity,
-        },
-      ]
+      (here, above) = (own.filter(p => p.tier == tier), own.filter(p => p.tier > tier))
+      at_top = @lift(corner, top, above, higher)
+      at_base = @lift(corner, base, here + above, higher)
+      swaying =
+        above + here.map(p => Push { ..p, fx: p.fx * @top_share(p), fy: p.fy * @top_share(p) })
 
-      found[(tier, :twistlock(corner))] = max(@lift(corner, base, own[tier..], hooked), 0.0)
+      found[(tier, :twistlock(corner))] = max(@lift(corner, base, here + above, hooked), 0.0)
       found[(tier, :corner_post(corner))] = max(-min(at_top, at_base), 0.0)
       found[(tier, :end_frame(corner.end))] =
         (swaying.sum(p => p.fy) / 2.0 + higher.sum(p => p.fy)).abs()
@@ -329,7 +348,7 @@ fn World.bent_at(self, share: Percent) -> World {
 
 fn World.is_thrown_both_ways(self) -> Bool {
   Pitch.all.any(pitch => {
-    pushes = @boxes.map(box => @inertia(Attitude { roll: :to_starboard, pitch }, box).fy)
+    pushes = @pushes(Attitude { roll: :to_starboard, pitch }).map(push => push.fy)
     pushes.any(fy => fy < 0.0) and pushes.any(fy => fy > 0.0)
   })
 }
@@ -358,6 +377,8 @@ fn expect_agreement(case: World, containers: [ContainerReport]) {
     expected = case.expected(containers[0].cases[i].attitude)
     expect containers.sum(each => each.cases[i].loads.size) == expected.size
     for container in containers {
+      wind = case.wind(container.cases[i].attitude, case.boxes[container.tier])
+      expect container.cases[i].wind_kn.is_near(wind.sum(p => p.fy.abs()), 1e-6)
       for load in container.cases[i].loads {
         key = (container.tier, load.part)
         kn = expected.get(key) else panic("the model has no {key}")
@@ -431,11 +452,14 @@ test "the deck and the rods take all that the sea puts on a stack" (
     return
   }
 
-  containers = case.solve()
+  expect_balance(case, case.solve())
+}
+
+fn expect_balance(case: World, containers: [ContainerReport]) {
   for i, bottom in containers[0].cases {
     // The sums are of the forces along x, y and z, and of the moments about x, y and z.
     var sums = [0.0; 6]
-    for box in case.boxes { add(edit sums, 0.0, case.inertia(bottom.attitude, box), 1.0) }
+    for push in case.pushes(bottom.attitude) { add(edit sums, 0.0, push, 1.0) }
 
     for rod in case.rods {
       x = sides(rod.corner).0 * case.position.length_m / 2.0
@@ -485,4 +509,25 @@ test "a rod is called slack just if the stack has swayed toward its anchor" (
 fn add(edit sums: [F64; 6], x: F64, p: Push, times: F64) {
   terms = [p.fx, p.fy, p.fz, p.y * p.fz - p.z * p.fy, p.z * p.fx - x * p.fz, x * p.fy - p.y * p.fx]
   for i, term in terms { sums[i] += term * times }
+}
+
+fn World.in_wind(self, speed: Percent) -> World {
+  World { ..self, motion: Motion { ..@motion, wind_m_per_s: between(100.0, 0.0, speed) } }
+}
+
+// With the axes high, the roll may throw a stack into the wind.
+test "in wind, the forces agree with the model, and they balance" (
+  sea: SeaPlan,
+  boxes: Boxes,
+  rods: Rods,
+  speed: Percent,
+) {
+  case = world(sea, boxes, rods, each(25.0, 60.0)).in_wind(speed)
+  if case.is_thrown_both_ways() and case.outcome() is :unsolved(:dropped_rod_stretched(_)) {
+    return
+  }
+
+  containers = case.solve()
+  expect_agreement(case, containers)
+  expect_balance(case, containers)
 }
