@@ -7,6 +7,7 @@ import ./src/checks
 import ./src/force
 import ./src/motion
 import ./src/report
+import ./src/shelter
 import ./src/stack
 import ./src/tables
 import ./src/tipping
@@ -65,13 +66,17 @@ pub fn read_tables(folder: grants.Readable) -> Tables fails TableError uses file
   tables.read_tables(folder)
 }
 
-// Returns a report for each stack, in the same order. Stacks don't affect each other, so you can
-// pass several plans for one position and compare them.
+// Returns a report for each stack, in the same order. Stacks shelter their neighbours from the
+// wind, so pass a whole bay in one call. You can pass several plans for one position and compare
+// them, and then only what they all cover shelters the next row.
 pub fn solve(ship: Tables, design: Motion, stacks: [Stack]) -> List<Report> uses nothing {
   claim terminates
   claim never panics
   claim result.size == stacks.size
-  claim every i, each in result { each.answers(ship, design, stacks[i]) }
+  claim every i, each in result {
+    report.answers(each, ship, design, stacks[i], shelter.shelters(ship, design, stacks)[i])
+  }
 
-  stacks.map(each => report.solve_stack(ship, design, each))
+  shelters = shelter.shelters(ship, design, stacks)
+  List.filled_by(stacks.size, i => report.solve_stack(ship, design, stacks[i], shelters[i]))
 }

@@ -2,6 +2,8 @@
 // its proofs.
 import ./lashing { ContainerReport, Motion, Report, Stack, Tables, solve }
 import ./src/motion { Attitude, weight_kn }
+import ./src/report { answers }
+import ./src/shelter { Shelter, shelters }
 import ./src/tables { Limits }
 import ./src/tipping { Load, Part, has_load_on }
 
@@ -28,12 +30,18 @@ pub proof fn nothing_overloaded_holds(ship: Tables, design: Motion, stacks: [Sta
       }
     }
   } by {
-    permits_each(report, ship, design, stacks[i])
+    permits_each(report, ship, design, stacks[i], shelters(ship, design, stacks)[i])
   }
 }
 
-proof fn permits_each(report: Report, ship: Tables, design: Motion, stack: Stack) {
-  require report.answers(ship, design, stack), report.verdict() is :holds
+proof fn permits_each(
+  report: Report,
+  ship: Tables,
+  design: Motion,
+  stack: Stack,
+  shelter: Shelter,
+) {
+  require answers(report, ship, design, stack, shelter), report.verdict() is :holds
 
   claim report.outcome is :solved(containers) and every container in containers {
     ship.limits_for(stack.bay, container.tier) is some(row) and every forces in container.cases {
@@ -79,7 +87,7 @@ pub proof fn nothing_unchecked_holds(
       }
     }
   } by {
-    clears_each(report, ship, design, stacks[i], attitude, part)
+    clears_each(report, ship, design, stacks[i], shelters(ship, design, stacks)[i], attitude, part)
   }
 }
 
@@ -88,10 +96,11 @@ proof fn clears_each(
   ship: Tables,
   design: Motion,
   stack: Stack,
+  shelter: Shelter,
   attitude: Attitude,
   part: Part,
 ) {
-  require report.answers(ship, design, stack), report.verdict() is :holds
+  require answers(report, ship, design, stack, shelter), report.verdict() is :holds
 
   claim report.outcome is :solved(containers) and every container in containers {
     ship.limits_for(stack.bay, container.tier) is some(row)
@@ -100,7 +109,7 @@ proof fn clears_each(
       }
   }
 
-  permits_each(report, ship, design, stack)
+  permits_each(report, ship, design, stack, shelter)
   :solved(found) = report.outcome else return
   prove every container in found {
     if has_part(ship, stack, container.tier, part) {

@@ -1,6 +1,7 @@
 // Solves one stack in every attitude, and gives it a verdict.
 import ./checks { Check }
 import ./motion { Attitude, Motion, attitudes }
+import ./shelter { Shelter }
 import ./stack { Column, Level, Reason, Stack }
 import ./tables { Limits, Rod, Tables }
 import ./tipping { Forces, has_every_part, has_load_on, has_own_rods }
@@ -28,18 +29,22 @@ pub fn Report.verdict(self) -> Verdict {
   if is_over { :overloaded } else { :holds }
 }
 
-pub fn solve_stack(tables: Tables, motion: Motion, stack: Stack) -> Report {
-  claim result.answers(tables, motion, stack)
+pub fn solve_stack(tables: Tables, motion: Motion, stack: Stack, shelter: Shelter) -> Report {
+  claim answers(result, tables, motion, stack, shelter)
 
-  containers = solve_containers(tables, motion, stack) catch reason {
+  containers = solve_containers(tables, motion, stack, shelter) catch reason {
     return Report { bay: stack.bay, row: stack.row, outcome: :unsolved(reason) }
   }
 
   Report { bay: stack.bay, row: stack.row, outcome: :solved(containers) }
 }
 
-fn solve_containers(tables: Tables, motion: Motion, stack: Stack) -> List<ContainerReport>
-    fails Reason {
+fn solve_containers(
+  tables: Tables,
+  motion: Motion,
+  stack: Stack,
+  shelter: Shelter,
+) -> List<ContainerReport> fails Reason {
   claim if fails reason { is_fault(reason, tables, motion, stack) }
   claim if succeeds {
     motion.is_sound() and motion.has_sound_wind() and stack.is_sound(tables)
@@ -50,17 +55,18 @@ fn solve_containers(tables: Tables, motion: Motion, stack: Stack) -> List<Contai
     every each in result { each.is_judged_in(tables, stack.bay) }
   }
 
-  claim if succeeds { is_worked_out_from(result, tables, motion, stack) }
+  claim if succeeds { is_worked_out_from(result, tables, motion, stack, shelter) }
   claim if succeeds {
     every each in result { each.has_rods(stack.own_rods(tables)) }
   }
 
   if not motion.is_valid() { fail :bad_motion }
   if not motion.has_valid_wind() { fail :bad_wind }
-  solve_column(Column.of(tables, stack), motion)
+  solve_column(Column.of(tables, stack), motion, shelter)
 }
 
-fn solve_column(column: Column, motion: Motion) -> List<ContainerReport> fails Reason {
+fn solve_column(column: Column, motion: Motion, shelter: Shelter) -> List<ContainerReport>
+    fails Reason {
   claim if fails reason { reason.is_from_solving(column) }
   claim if succeeds { result.size == column.levels.size }
   claim if succeeds {
@@ -78,10 +84,10 @@ fn solve_column(column: Column, motion: Motion) -> List<ContainerReport> fails R
   }
 
   claim if succeeds {
-    every i, each in result { are_forces_on(each.cases, column, motion, i) }
+    every i, each in result { are_forces_on(each.cases, column, motion, shelter, i) }
   }
 
-  by_attitude = attitudes().map(attitude => tipping.forces(column, motion, attitude))
+  by_attitude = attitudes().map(attitude => tipping.forces(column, motion, attitude, shelter))
 
   List.filled_by(column.levels.size, i => {
     Level { container, limits, .. } = column.levels[i]
@@ -92,7 +98,7 @@ fn solve_column(column: Column, motion: Motion) -> List<ContainerReport> fails R
     prove has_every_attitude(cases)
     prove every forces in cases { forces.is_sound() and has_every_part(forces.loads) }
     prove every forces in cases { has_own_rods(forces.loads, column, i) }
-    prove are_forces_on(cases, column, motion, i)
+    prove are_forces_on(cases, column, motion, shelter, i)
 
     ContainerReport {
       id: container.id,
@@ -105,14 +111,20 @@ fn solve_column(column: Column, motion: Motion) -> List<ContainerReport> fails R
 
 // The definitions below are for claims.
 
-pub spec fn Report.answers(self, tables: Tables, motion: Motion, stack: Stack) -> Bool {
-  @bay == stack.bay and @row == stack.row and match @outcome {
+pub spec fn answers(
+  report: Report,
+  tables: Tables,
+  motion: Motion,
+  stack: Stack,
+  shelter: Shelter,
+) -> Bool {
+  report.bay == stack.bay and report.row == stack.row and match report.outcome {
     :unsolved(reason) => is_fault(reason, tables, motion, stack)
     :solved(found) => motion.is_sound()
       and motion.has_sound_wind()
       and stack.is_sound(tables)
       and accounts_for(found, stack)
-      and is_worked_out_from(found, tables, motion, stack)
+      and is_worked_out_from(found, tables, motion, stack, shelter)
       and (every each in found { each.has_rods(stack.own_rods(tables)) })
       and every each in found { each.is_judged_in(tables, stack.bay) }
   }
@@ -179,17 +191,24 @@ spec fn is_worked_out_from(
   tables: Tables,
   motion: Motion,
   stack: Stack,
+  shelter: Shelter,
 ) -> Bool {
   opaque
 
   Column.of(tables, stack) returns column
     and column.is_set_up_from(tables, stack)
-    and every i, each in found { are_forces_on(each.cases, column, motion, i) }
+    and every i, each in found { are_forces_on(each.cases, column, motion, shelter, i) }
 }
 
-spec fn are_forces_on(cases: [Forces], column: Column, motion: Motion, level: Int) -> Bool {
+spec fn are_forces_on(
+  cases: [Forces],
+  column: Column,
+  motion: Motion,
+  shelter: Shelter,
+  level: Int,
+) -> Bool {
   every each in cases {
-    tipping.forces(column, motion, each.attitude) returns all
+    tipping.forces(column, motion, each.attitude, shelter) returns all
       and 0 <= level < all.size
       and identical(each, all[level])
   }

@@ -77,7 +77,7 @@ pub spec fn Level.has_own_row(self, tables: Tables, bay: Int) -> Bool {
 pub data FittedRod { rod: Rod, level: Size, kn_per_m: F64, to_starboard: F64, to_up: F64 }
 
 // A stack that's ready to solve. Its levels run from the bottom up.
-pub data Column { length_m: F64, levels: List<Level>, rods: List<FittedRod> }
+pub data Column { length_m: F64, above_keel_m: F64, levels: List<Level>, rods: List<FittedRod> }
   where rods.all(fitted => fitted.level < levels.size)
 
 pub fn Column.of(tables: Tables, stack: Stack) -> Column fails Reason {
@@ -115,7 +115,17 @@ pub fn Column.of(tables: Tables, stack: Stack) -> Column fails Reason {
     none => []
   }
 
-  Column { length_m: position.length_m, rods: fit_all(rods, levels), levels }
+  Column {
+    length_m: position.length_m,
+    above_keel_m: position.above_keel_m,
+    rods: fit_all(rods, levels),
+    levels,
+  }
+}
+
+// The heights are added up as `stow` adds them, so one container's top is just the next one's base.
+internal fn Column.top_above_keel_m(self, level: Level) -> F64 {
+  @above_keel_m + (level.base_m + level.container.height_m)
 }
 
 // Stands each container on the one before it.
@@ -362,6 +372,7 @@ pub spec fn Column.is_set_up_from(self, tables: Tables, stack: Stack) -> Bool {
     and position.bay == stack.bay
     and position.row == stack.row
     and identical(@length_m, position.length_m)
+    and identical(@above_keel_m, position.above_keel_m)
     and stand_at(@levels, position)
     and are_fitted(@rods, stack.own_rods(tables), @levels)
 }

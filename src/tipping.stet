@@ -2,6 +2,7 @@
 import ./force { Corner, End, Force, Side }
 import ./motion { Attitude, Motion, weight_kn }
 import ./racking { Loading, Tension }
+import ./shelter { Shelter }
 import ./stack { Column, FittedRod, Level, Reason, width_m }
 import ./tables { Casting }
 import ./wind { Wind }
@@ -79,7 +80,12 @@ pub spec fn has_own_rods(loads: [Load], column: Column, level: Int) -> Bool {
 }
 
 // Returns the forces on each of the column's containers, from the bottom up.
-pub fn forces(column: Column, motion: Motion, attitude: Attitude) -> List<Forces> fails Reason {
+pub fn forces(
+  column: Column,
+  motion: Motion,
+  attitude: Attitude,
+  shelter: Shelter = Shelter {},
+) -> List<Forces> fails Reason {
   claim if fails reason { reason.is_from_solving(column) }
   claim if succeeds { result.size == column.levels.size }
   claim if succeeds {
@@ -94,7 +100,7 @@ pub fn forces(column: Column, motion: Motion, attitude: Attitude) -> List<Forces
 
   loadings = column.levels.map(level => Loading {
     sea: motion.acceleration(attitude, level.centre) * (F64(level.container.weight_kg) / 1000.0),
-    wind: Wind.on(level, column, motion, attitude.roll),
+    wind: Wind.on(level, column, shelter, motion, attitude.roll),
   })
 
   tensions = racking.tensions(column, loadings)

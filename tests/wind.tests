@@ -1,7 +1,9 @@
 // Stacks in a gale, in bay 22 of the demo's ship. From port to starboard, its rows are 4, 2, 0, 1
 // and 3, and they're 2.5 m apart.
-import lashing { Container, ContainerReport, Motion, Part, Report, Roll, Side, Stack, Swing }
-import ../src/samples { ship }
+import lashing {
+  Container, ContainerReport, Motion, Part, Position, Report, Roll, Side, Stack, Swing,
+}
+import ../src/samples { ship, ship_with }
 
 const gale = Motion {
   roll: Swing { degrees: 22.0, period_s: 24.0 },
@@ -42,6 +44,9 @@ fn winds(report: Report, roll: Roll) -> Text {
     .join(" ")
 }
 
+const bare = "34.0 34.0 34.0 34.0 34.0"
+const spared = "0 0 0 0 0"
+
 fn worst(containers: [ContainerReport], is_wanted: fn(Part) -> Bool) -> Text {
   checks = containers.flat_map(box => box.checks.filter(check => is_wanted(check.part)))
   (checks.map(check => check.kn).max() else panic("no such part")).to_fixed(1)
@@ -58,12 +63,11 @@ fn racking(report: Report) -> Text { worst(boxes(report), part => part is :end_f
 test "five empties that hold in the sea alone are overloaded in a gale" {
   still = solve([empties(3)], calm)[0]
   expect still.verdict() == :holds and uplift(still) == "94.9" and post(still) == "185.6"
-  expect winds(still, each(Roll.all)) == "0 0 0 0 0"
+  expect winds(still, each(Roll.all)) == spared
 
   report = solve([empties(3)])[0]
-  expect winds(report, :to_port) == "34.0 34.0 34.0 34.0 34.0"
-  expect winds(report, :to_starboard) == "34.0 34.0 34.0 34.0 34.0"
-  expect winds(report, :upright) == "0 0 0 0 0"
+  expect winds(report, :to_port) == bare and winds(report, :to_starboard) == bare
+  expect winds(report, :upright) == spared
   expect report.verdict() == :overloaded
   expect uplift(report) == "367.4" and post(report) == "458.2" and racking(report) == "113.2"
   expect worst(boxes(report)[..1], part => part is :twistlock(_)) == "367.4"
@@ -76,4 +80,97 @@ test "the wind blows even if the roll is 0°" {
   expect winds(report, :to_port) == "76.5" and winds(report, :to_starboard) == "76.5"
   expect report.verdict() == :holds
   expect uplift(report) == "14.7" and post(report) == "34.3" and racking(report) == "19.1"
+}
+
+test "a stack between two as high takes no wind, but two rows away is no shelter" {
+  report = solve([empties(0), empties(1), empties(3)])[1]
+  expect winds(report, each(Roll.all)) == spared
+  expect report.verdict() == :holds and uplift(report) == "94.6"
+  expect report == solve([empties(1)], calm)[0]
+
+  apart = solve([empties(0), empties(3), empties(4)])[0]
+  expect winds(apart, :to_port) == bare and winds(apart, :to_starboard) == bare
+  expect apart.verdict() == :overloaded and uplift(apart) == "366.8"
+}
+
+test "a lower neighbour shelters part of a box, on its own side alone" {
+  report = solve([
+    stowed(3, [20_000, 20_000, 10_000, 4_000], rods: "deck"),
+    stowed(1, [20_000, 20_000, 20_000], 2.591, "deck"),
+  ])[0]
+  expect winds(report, :to_starboard) == "0 0 10.7 34.0"
+  expect winds(report, :to_port) == "34.0 34.0 34.0 34.0"
+  expect report.verdict() == :holds
+  expect worst(boxes(report), part => part is :rod(_)) == "94.2" and post(report) == "509.9"
+  expect uplift(report, [:port]) == "121.0" and uplift(report, [:starboard]) == "180.6"
+}
+
+test "of two plans for the next row, only what both cover counts, in any order" {
+  (count, kns, lifted) = each((2, "0 0 34.0 34.0 34.0", "323.5"), (0, bare, "367.1"))
+  var stacks = [empties(0), empties(1), empties(3), empties(3, count)]
+  for i in 1..4 { stacks.swap(i, each(0..=i)) }
+
+  report = solve(stacks).first_where(each => each.row == 1) else panic("it was passed in")
+  expect winds(report, :to_port) == kns and report.verdict() == :overloaded
+  expect uplift(report, [:starboard]) == lifted and uplift(report, [:port]) == "93.9"
+}
+
+test "a neighbour that's refused for its boxes or its lashing covers nothing" {
+  (refused, reason) = each<(Stack, lashing.Reason)>(
+    (stowed(3, [4_000, 4_000, 0, 4_000, 4_000]), :bad_weight(86)),
+    (Stack { ..empties(3), lashing: "tower" }, :unknown_lashing("tower")),
+  )
+  reports = solve([empties(0), empties(1), refused])
+  expect reports[2].outcome == :unsolved(reason)
+  expect winds(reports[1], :to_port) == bare and winds(reports[1], :to_starboard) == spared
+  expect reports[1].verdict() == :overloaded and uplift(reports[1]) == "367.1"
+}
+
+test "a neighbour that's unsolved only by its forces still shelters" {
+  reports = solve([empties(1), stowed(3, [4_000, 4_000], 1e308)])
+  expect reports[1].outcome == :unsolved(:overflow)
+  expect winds(reports[0], :to_port) == spared
+}
+
+fn position(row: Int, starboard_m: F64) -> Position {
+  Position {
+    bay: 22,
+    row,
+    bottom_tier: 82,
+    forward_m: 32.0,
+    starboard_m,
+    above_keel_m: 22.0,
+    length_m: 11.985,
+  }
+}
+
+test "the wind passes under a neighbour on a pedestal" {
+  pedestal = Position { ..position(5, 7.5), bottom_tier: 84, above_keel_m: 24.6 }
+  raised = Container { id: "raised", tier: 84, weight_kg: 4_000, height_m: 2.591 }
+  report = lashing.solve(ship_with([position(1, 2.5), position(3, 5.0), pedestal]), gale, [
+    empties(3, 3),
+    empties(1, 3),
+    Stack { ..empties(5), containers: [raised] },
+  ])[0]
+  expect winds(report, :to_port) == "30.5 7.1 34.0" and winds(report, :to_starboard) == "0 0 0"
+  expect report.verdict() == :holds and post(report) == "147.7"
+  expect uplift(report, [:starboard]) == "94.1" and uplift(report, [:port]) == "21.4"
+}
+
+test "a neighbour is more than 0 m and at most 3 m away, and no shorter" {
+  (other, kns) = each(
+    (position(9, 1.4), bare),
+    (position(9, 1.401), spared),
+    (position(9, 4.4), spared),  // The difference is rounded to more than 3.
+    (position(9, 4.401), bare),
+    (Position { ..position(9, 3.9), length_m: 11.984 }, bare),
+    (Position { ..position(9, 3.9), length_m: 13.513 }, spared),
+  )
+  report = lashing.solve(ship_with([position(1, 1.4), other]), gale, [empties(1), empties(9)])[0]
+  expect winds(report, :to_port) == kns and winds(report, :to_starboard) == bare
+}
+
+test "a stack in another bay, or with no position, is no neighbour" {
+  expect winds(solve([empties(0), Stack { ..empties(1, 4), bay: 2 }])[0], :to_port) == bare
+  expect winds(solve([empties(0), empties(1), empties(9, 0)])[0], :to_port) == spared
 }
