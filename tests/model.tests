@@ -3,9 +3,10 @@
 // forces by taking moments about each tier's base.
 import lashing {
   Attitude, Container, ContainerReport, Corner, Forces, Limits, Motion, Outcome, Part, Pitch,
-  Position, Rod, Stack, Swing, Tables,
+  Position, Report, Rod, Side, Stack, Swing, Tables,
 }
 import math { pi }
+import random
 
 type Percent = Int where 0 <= it <= 100
 
@@ -42,7 +43,16 @@ data SeaPlan {
 type Boxes = List<BoxPlan> where 1 <= it.size <= 8
 type Rods = List<RodPlan> where it.size <= 8
 
-data World { motion: Motion, position: Position, boxes: List<Container>, rods: List<Rod> }
+// Another stack in the same call.
+data Other { position: Position, boxes: List<Container>, lashing: Text?, is_refused: Bool }
+
+data World {
+  motion: Motion,
+  position: Position,
+  boxes: List<Container>,
+  rods: List<Rod>,
+  others: List<Other> = [],
+}
 
 fn between(low: F64, high: F64, share: Percent) -> F64 { low + (high - low) * F64(share) / 100.0 }
 
@@ -108,8 +118,15 @@ fn limits(tier: Int) -> Limits {
   }
 }
 
-fn World.outcome(self) -> Outcome {
-  tables = Tables.of(List.filled_by(@boxes.size, limits), [@position], @rods)
+fn World.tables(self) -> Tables {
+  var positions = [@position] + @others.map(other => other.position)
+  positions.dedup()
+  tiers = [1, 2].flat_map(bay => List.filled_by(8, tier => Limits { ..limits(tier), bay }))
+  Tables.of(tiers, positions, @rods)
+}
+
+// The stack that's modelled comes first.
+fn World.stacks(self) -> List<Stack> {
   stack = Stack {
     bay: 1,
     row: 1,
@@ -117,8 +134,17 @@ fn World.outcome(self) -> Outcome {
     containers: @boxes,
   }
 
-  lashing.solve(tables, @motion, [stack])[0].outcome
+  [stack] + @others.map(other => Stack {
+    bay: other.position.bay,
+    row: other.position.row,
+    lashing: other.lashing,
+    containers: other.boxes,
+  })
 }
+
+fn World.reports(self) -> List<Report> { lashing.solve(@tables(), @motion, @stacks()) }
+
+fn World.outcome(self) -> Outcome { @reports()[0].outcome }
 
 fn World.solve(self) -> List<ContainerReport> {
   outcome = @outcome()
@@ -171,6 +197,25 @@ fn World.inertia(self, attitude: Attitude, box: Container) -> Push {
   }
 }
 
+// Returns the heights of another stack's base and top.
+fn World.extent(self, other: Other) -> (F64, F64) {
+  base = other.position.above_keel_m - @position.above_keel_m
+  (base, base + other.boxes.sum(box => box.height_m))
+}
+
+fn World.is_sheltered(self, leeward: F64, z: F64) -> Bool {
+  neighbours = @others.filter(other => {
+    millimetres = ((@position.starboard_m - other.position.starboard_m) * leeward * 1000.0).round()
+    other.position.bay == @position.bay and 0.0 < millimetres <= 3000.0
+  })
+
+  not neighbours.is_empty() and neighbours.all(other => {
+    (base, top) = @extent(other)
+    base < z < top and not other.is_refused and other.position.length_m >= @position.length_m
+  })
+}
+
+// Cuts the box's side wherever another stack begins or ends, and pushes on each exposed strip.
 fn World.wind(self, attitude: Attitude, box: Container) -> List<Push> {
   leeward = match attitude.roll {
     :to_port => -1.0
@@ -179,8 +224,19 @@ fn World.wind(self, attitude: Attitude, box: Container) -> List<Push> {
   }
 
   kn_per_m = 0.98 * (@motion.wind_m_per_s / 40.0).powi(2) * @position.length_m
-  z = @height_of(box.tier) + box.height_m / 2.0
-  [Push { tier: box.tier, y: 0.0, z, fx: 0.0, fy: leeward * kn_per_m * box.height_m, fz: 0.0 }]
+  (base, top) = (@height_of(box.tier), @height_of(box.tier + 1))
+  edges = @others.flat_map(other => [@extent(other).0, @extent(other).1])
+  cuts = (edges.filter(z => base < z < top) + [base, top]).sorted_by(z => z)
+
+  var pushes = List<Push>()
+  for i in 1..cuts.size {
+    z = (cuts[i - 1] + cuts[i]) / 2.0
+    if @is_sheltered(leeward, z) { continue }
+    fy = leeward * kn_per_m * (cuts[i] - cuts[i - 1])
+    pushes.push(Push { tier: box.tier, y: 0.0, z, fx: 0.0, fy, fz: 0.0 })
+  }
+
+  pushes
 }
 
 // Returns all that the sea and the wind put on the boxes.
@@ -515,14 +571,73 @@ fn World.in_wind(self, speed: Percent) -> World {
   World { ..self, motion: Motion { ..@motion, wind_m_per_s: between(100.0, 0.0, speed) } }
 }
 
+// Most of these are within reach, and most plans are sound, so that there's often some shelter.
+table Gap    | metres: F64 {
+  usual      | 2.5
+  narrow     | 0.4
+  widest     | 3.0
+  too_wide   | 3.01
+  same_place | 0.0
+}
+
+type Tiers = List<Percent> where it.size <= 8
+
+data OtherPlan { heights: Tiers, fault: Percent }
+
+type OtherPlans = List<OtherPlan> where 1 <= it.size <= 3
+
+data OtherRow { side: Side, gap: Gap, raised: Percent?, kind: Percent, plans: OtherPlans }
+
+type Rows = List<OtherRow> where it.size <= 4
+
+fn World.among(self, rows: [OtherRow]) -> World {
+  var others = List<Other>()
+  for i, row in rows {
+    position = Position {
+      ..@position,
+      bay: if row.kind % 8 == 7 { 2 } else { 1 },
+      row: i + 2,
+      starboard_m: @position.starboard_m + row.side.sign * row.gap.metres,
+      above_keel_m: @position.above_keel_m
+        + (row.raised.map(share => between(6.0, -3.0, share)) else 0.0),
+      length_m: @position.length_m + match row.kind % 8 {
+        5 => 1.5
+        6 => -0.01
+        else => 0.0
+      },
+    }
+
+    for plan in row.plans {
+      (is_weightless, is_mislashed) = (plan.fault % 16 == 14, plan.fault % 16 == 15)
+      boxes = List.filled_by(plan.heights.size, tier => Container {
+        id: "{tier}",
+        tier,
+        weight_kg: if is_weightless { 0 } else { 30_000 },
+        height_m: between(2.9, 0.65, plan.heights[tier]),
+      })
+
+      rods: Text? = if is_mislashed { "unknown" } else { none }
+      others.push(Other {
+        position,
+        boxes,
+        lashing: rods,
+        is_refused: is_weightless or is_mislashed,
+      })
+    }
+  }
+
+  World { ..self, others }
+}
+
 // With the axes high, the roll may throw a stack into the wind.
 test "in wind, the forces agree with the model, and they balance" (
   sea: SeaPlan,
   boxes: Boxes,
   rods: Rods,
   speed: Percent,
+  rows: Rows,
 ) {
-  case = world(sea, boxes, rods, each(25.0, 60.0)).in_wind(speed)
+  case = world(sea, boxes, rods, each(25.0, 60.0)).in_wind(speed).among(rows)
   if case.is_thrown_both_ways() and case.outcome() is :unsolved(:dropped_rod_stretched(_)) {
     return
   }
@@ -530,4 +645,28 @@ test "in wind, the forces agree with the model, and they balance" (
   containers = case.solve()
   expect_agreement(case, containers)
   expect_balance(case, containers)
+}
+
+test "the order of the stacks changes no answer" (
+  sea: SeaPlan,
+  boxes: Boxes,
+  rows: Rows,
+  seed: u64,
+) {
+  case = world(sea, boxes, []).in_wind(60).among(rows)
+  (stacks, reports) = (case.stacks(), case.reports())
+  var order = List.filled_by(stacks.size, i => i), rng = random.new(seed)
+  rng.shuffle(edit order)
+  expect lashing.solve(case.tables(), case.motion, order.map(i => stacks[i]))
+    == order.map(i => reports[i])
+}
+
+test "with no wind, the other stacks change nothing" (
+  sea: SeaPlan,
+  boxes: Boxes,
+  rods: Rods,
+  rows: Rows,
+) {
+  alone = world(sea, boxes, rods)
+  expect alone.among(rows).outcome() == alone.outcome()
 }

@@ -157,6 +157,25 @@ test "the wind passes under a neighbour on a pedestal" {
   expect uplift(report, [:starboard]) == "94.1" and uplift(report, [:port]) == "21.4"
 }
 
+test "the wind passes under and over a flat, and acts between the two strips" {
+  flat = Stack {
+    ..empties(5),
+    containers: [Container { id: "flat", tier: 82, weight_kg: 4_000, height_m: 1.0 }],
+  }
+
+  tables = ship_with([position(3, 5.0), Position { ..position(5, 7.5), above_keel_m: 22.5 }])
+  level = Swing { degrees: 0.0, period_s: 12.0 }
+  report = lashing.solve(tables, Motion { ..gale, roll: level, pitch: level }, [
+    stowed(3, [4_000], 3.0),
+    flat,
+  ])[0]
+
+  // It's 11.745 kN on each metre: 0.5 m centred 0.25 m up, and 1.5 m centred 2.25 m up. So each
+  // end tips by 11.745 × 3.5 / 2 / 2.259 = 9.10 kN, and each corner bears 9.81 kN of weight.
+  expect winds(report, :to_port) == "23.5"
+  expect worst(boxes(report), part => part == :corner_post(:aft_port)) == "18.9"
+}
+
 test "a neighbour is more than 0 m and at most 3 m away, and no shorter" {
   (other, kns) = each(
     (position(9, 1.4), bare),
@@ -168,6 +187,29 @@ test "a neighbour is more than 0 m and at most 3 m away, and no shorter" {
   )
   report = lashing.solve(ship_with([position(1, 1.4), other]), gale, [empties(1), empties(9)])[0]
   expect winds(report, :to_port) == kns and winds(report, :to_starboard) == bare
+}
+
+test "a neighbour covers nothing if its row may not use its lashing, or a rod has no length" {
+  tables = ship_with([position(1, 2.5), Position { ..position(3, 5.0), lashings: "deck" }])
+  reports = lashing.solve(tables, gale, [empties(1), Stack { ..empties(3), lashing: "bridge" }])
+  expect reports[1].outcome == :unsolved(:lashing_not_for_row("bridge"))
+  expect winds(reports[0], :to_port) == bare
+
+  stub = lashing.Rod {
+    bay: 22,
+    lashing: "stub",
+    name: "short",
+    tier: 82,
+    casting: :bottom,
+    corner: :aft_port,
+    anchor_starboard_m: -2.259 / 2.0,
+    anchor_up_m: 0.0,
+    stiffness_kn: 50_000.0,
+  }
+
+  stubbed = lashing.solve(ship([stub]), gale, [empties(1), Stack { ..empties(3), lashing: "stub" }])
+  expect stubbed[1].outcome == :unsolved(:rod_has_no_length("short"))
+  expect winds(stubbed[0], :to_port) == bare
 }
 
 test "a stack in another bay, or with no position, is no neighbour" {
