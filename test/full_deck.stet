@@ -1,7 +1,8 @@
-// Reads a large ship's tables from a real folder, and solves her whole deck of 28,800 containers.
+// Reads a large ship's tables from a real folder, and solves her whole deck of 28,800 containers,
+// with and without wind. It then solves thousands of plans for two neighbouring rows.
 import grants
 import io
-import lashing { Container, Corner, Motion, Report, Stack, Swing, Verdict }
+import lashing { Container, Corner, Motion, Report, Stack, Swing, Tables, Verdict }
 
 const bays = 100
 const rows = 24
@@ -66,6 +67,28 @@ fn is_right(report: Report) -> Bool {
   report.verdict() == expected and containers.sum(each => each.checks.size) == 13 * tiers + 8
 }
 
+// The stacks are all as high, so only those in the first and last rows take any wind.
+fn has_right_wind(report: Report, last_row: Int, exposed_kn: F64) -> Bool {
+  :solved(containers) = report.outcome else return false
+  containers.all(each => each.cases.all(forces => {
+    is_exposed = match forces.attitude.roll {
+      :upright => false
+      :to_starboard => report.row == 0
+      :to_port => report.row == last_row
+    }
+
+    forces.wind_kn.is_near(if is_exposed { exposed_kn } else { 0.0 }, 1e-9)
+  }))
+}
+
+fn solves_rightly(tables: Tables, wind_m_per_s: F64, stacks: [Stack], last_row: Int) -> Bool {
+  exposed_kn = 0.0006125 * wind_m_per_s.powi(2) * 11.985 * 2.591
+  reports = lashing.solve(tables, Motion { ..design, wind_m_per_s }, stacks)
+  right = reports.count(each => is_right(each) and has_right_wind(each, last_row, exposed_kn))
+  Console.print("{right} of {stacks.size} stacks got the right answer at {wind_m_per_s} m/s")
+  right == stacks.size
+}
+
 fn main() -> u8 {
   io.make_folders("tmp/full_deck")
   io.save("tmp/full_deck/limits.csv", limits_csv())
@@ -73,8 +96,10 @@ fn main() -> u8 {
   io.save("tmp/full_deck/rods.csv", rods_csv())
 
   tables = lashing.read_tables(grants.readable("tmp/full_deck"))
-  stacks = List.filled_by(bays * rows, i => stack(i / rows, i % rows))
-  right = lashing.solve(tables, design, stacks).count(is_right)
-  Console.print("{right} of {stacks.size} stacks got the right verdict")
-  if right == stacks.size { 0 } else { 1 }
+  deck = List.filled_by(bays * rows, i => stack(i / rows, i % rows))
+  plans = List.filled_by(4_000, i => stack(0, i % 2))
+  is_passed = solves_rightly(tables, 0.0, deck, rows - 1)
+    and solves_rightly(tables, 40.0, deck, rows - 1)
+    and solves_rightly(tables, 40.0, plans, 1)
+  if is_passed { 0 } else { 1 }
 }
