@@ -1,4 +1,4 @@
-// A small loading program. It checks four plans against the tables in the folder that it's given.
+// A small loading program. It checks some plans against the tables in the folder that it's given.
 import grants
 import lashing { Container, Motion, Report, Stack, Swing }
 
@@ -9,7 +9,7 @@ const design = Motion {
 }
 
 // Stacks high cubes in bay 22, from the deck up.
-fn stack(row: Int, rods: Text, weights_kg: [Int]) -> Stack {
+fn stack(row: Int, rods: Text?, weights_kg: [Int]) -> Stack {
   containers = List.filled_by(weights_kg.size, i => {
     Container { id: "BOX-{row}{i}", tier: 82 + 2 * i, weight_kg: weights_kg[i], height_m: 2.896 }
   })
@@ -31,6 +31,14 @@ fn print_report(report: Report) {
   }
 }
 
+fn print_wind(report: Report) {
+  :solved(containers) = report.outcome else return
+  kns = containers.map(
+    each => (each.cases.map(forces => forces.wind_kn).max() else 0.0).to_fixed(1)
+  )
+  Console.print("  wind on each box, from the deck up: {kns.join(", ")} kN")
+}
+
 fn main() -> u8 {
   [folder] = Env.args() else {
     Log.line("give the folder of the ship's lashing tables, such as demo/ship")
@@ -47,5 +55,21 @@ fn main() -> u8 {
   ]
 
   for report in lashing.solve(tables, design, plans) { print_report(report) }
+
+  // The whole bay goes in one call, so that its stacks shelter each other. From port to starboard,
+  // these are rows 0, 1 and 3.
+  bay = [
+    stack(0, "bridge", [4_000; 5]),
+    stack(1, none, [4_000; 5]),  // It's sheltered on both sides.
+    stack(3, none, [4_000; 5]),  // The same stack, with nothing outboard of it.
+  ]
+
+  gale = Motion { ..design, wind_m_per_s: 40.0 }
+  Console.print("Empty boxes, in a wind of {gale.wind_m_per_s} m/s:")
+  for report in lashing.solve(tables, gale, bay) {
+    print_report(report)
+    print_wind(report)
+  }
+
   0
 }

@@ -10,7 +10,7 @@ fn disk_with_ship() -> FakeDisk {
 
 with Fs, Disk, FileInfo, FileControl = disk_with_ship(), Log = FakeLog.new()
 
-test "the top-heavy stack is flagged, and either remedy saves it" {
+test "the top-heavy stack is flagged, either remedy saves it, and a gale lifts an exposed one" {
   var stdout = FakeStdout.new()
   code = with Console = edit stdout, Env = FakeEnv { arguments: ["ship"] } { main() }
   expect code == 0
@@ -22,5 +22,14 @@ test "the top-heavy stack is flagged, and either remedy saves it" {
     "Bay 22, row 2: holds",
     "Bay 22, row 3: unsolved",
     "  the container in tier 84 needs a weight above 0",
+    "Empty boxes, in a wind of 40 m/s:",
+    "Bay 22, row 0: holds",
+    "  wind on each box, from the deck up: 34.0, 34.0, 34.0, 34.0, 34.0 kN",
+    "Bay 22, row 1: holds",
+    "  wind on each box, from the deck up: 0.0, 0.0, 0.0, 0.0, 0.0 kN",
+    "Bay 22, row 3: overloaded",
+    "  BOX-30 in tier 82: uplift on fore starboard twistlock is 367.4 kN, limit 250.0 kN",
+    "  BOX-30 in tier 82: uplift on aft starboard twistlock is 361.3 kN, limit 250.0 kN",
+    "  wind on each box, from the deck up: 34.0, 34.0, 34.0, 34.0, 34.0 kN",
   ]
 }
