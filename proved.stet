@@ -2,7 +2,7 @@
 // its proofs.
 import ./lashing { ContainerReport, Motion, Report, Stack, Tables, solve }
 import ./src/motion { Attitude, weight_kn }
-import ./src/report { answers }
+import ./src/report { answers, take_wind }
 import ./src/shelter { Shelter, shelters }
 import ./src/tables { Limits }
 import ./src/tipping { Load, Part, has_load_on }
@@ -149,6 +149,40 @@ pub proof fn no_lashing_is_borrowed(ship: Tables, design: Motion, stacks: [Stack
         and if stacks[i].position_in_bay(ship, other_row) is some(other) {
           own.named_lashings().has(name) or other.bottom_tier == own.bottom_tier
         }
+    }
+  }
+}
+
+// With no wind, a stack gets just the report that it gets alone.
+pub proof fn no_wind_no_neighbours(ship: Tables, design: Motion, stacks: [Stack]) {
+  require design.wind_m_per_s == 0.0
+
+  claim every i, report in solve(ship, design, stacks) {
+    identical(report, solve(ship, design, [stacks[i]])[0])
+  }
+}
+
+// A box takes the wind on all of its side, but for the heights at which there's a neighbour to
+// windward and every one covers it.
+pub proof fn no_box_is_wrongly_spared(ship: Tables, design: Motion, stacks: [Stack]) {
+  claim every i, report in solve(ship, design, stacks) {
+    if report.outcome is :solved(containers) {
+      any shelter: Shelter {
+        (design.wind_m_per_s == 0.0 or shelter.is_right(ship, stacks, stacks[i]))
+          and take_wind(containers, ship, design, stacks[i], shelter)
+      }
+    }
+  } by {
+    prove answers(report, ship, design, stacks[i], shelters(ship, design, stacks)[i])
+  }
+}
+
+pub proof fn no_wind_is_negative(ship: Tables, design: Motion, stacks: [Stack]) {
+  claim every report in solve(ship, design, stacks) {
+    if report.outcome is :solved(containers) {
+      every container in containers {
+        every forces in container.cases { forces.wind_kn >= 0.0 }
+      }
     }
   }
 }

@@ -5,6 +5,7 @@ import ./shelter { Shelter }
 import ./stack { Column, Level, Reason, Stack }
 import ./tables { Limits, Rod, Tables }
 import ./tipping { Forces, has_every_part, has_load_on, has_own_rods }
+import ./wind { is_wind_on }
 
 // `checks` has the worst force on each of the container's parts. They're drawn from `cases`, which
 // has all of its forces in each attitude.
@@ -60,6 +61,8 @@ fn solve_containers(
     every each in result { each.has_rods(stack.own_rods(tables)) }
   }
 
+  claim if succeeds { take_wind(result, tables, motion, stack, shelter) }
+
   if not motion.is_valid() { fail :bad_motion }
   if not motion.has_valid_wind() { fail :bad_wind }
   solve_column(Column.of(tables, stack), motion, shelter)
@@ -87,6 +90,12 @@ fn solve_column(column: Column, motion: Motion, shelter: Shelter) -> List<Contai
     every i, each in result { are_forces_on(each.cases, column, motion, shelter, i) }
   }
 
+  claim if succeeds {
+    every i, each in result {
+      has_wind(each.cases, column.levels[i], column, motion, shelter)
+    }
+  }
+
   by_attitude = attitudes().map(attitude => tipping.forces(column, motion, attitude, shelter))
 
   List.filled_by(column.levels.size, i => {
@@ -99,6 +108,7 @@ fn solve_column(column: Column, motion: Motion, shelter: Shelter) -> List<Contai
     prove every forces in cases { forces.is_sound() and has_every_part(forces.loads) }
     prove every forces in cases { has_own_rods(forces.loads, column, i) }
     prove are_forces_on(cases, column, motion, shelter, i)
+    prove has_wind(cases, column.levels[i], column, motion, shelter)
 
     ContainerReport {
       id: container.id,
@@ -125,6 +135,7 @@ pub spec fn answers(
       and stack.is_sound(tables)
       and accounts_for(found, stack)
       and is_worked_out_from(found, tables, motion, stack, shelter)
+      and take_wind(found, tables, motion, stack, shelter)
       and (every each in found { each.has_rods(stack.own_rods(tables)) })
       and every each in found { each.is_judged_in(tables, stack.bay) }
   }
@@ -211,5 +222,34 @@ spec fn are_forces_on(
     tipping.forces(column, motion, each.attitude, shelter) returns all
       and 0 <= level < all.size
       and identical(each, all[level])
+  }
+}
+
+// In each case, each container reports the wind on what this shelter leaves of its side.
+pub spec fn take_wind(
+  found: [ContainerReport],
+  tables: Tables,
+  motion: Motion,
+  stack: Stack,
+  shelter: Shelter,
+) -> Bool {
+  opaque
+
+  Column.of(tables, stack) returns column
+    and column.levels.size == found.size
+    and every i, each in found {
+      has_wind(each.cases, column.levels[i], column, motion, shelter)
+    }
+}
+
+spec fn has_wind(
+  cases: [Forces],
+  level: Level,
+  column: Column,
+  motion: Motion,
+  shelter: Shelter,
+) -> Bool {
+  every each in cases {
+    is_wind_on(each.wind_kn, level, column, shelter, motion, each.attitude.roll)
   }
 }

@@ -5,7 +5,7 @@ import ./racking { Loading, Tension }
 import ./shelter { Shelter }
 import ./stack { Column, FittedRod, Level, Reason, width_m }
 import ./tables { Casting }
-import ./wind { Wind }
+import ./wind { Wind, is_wind_on }
 
 // What a force acts on. Each part belongs to one container.
 pub type Part =
@@ -98,6 +98,12 @@ pub fn forces(
     every i, each in result { has_own_rods(each.loads, column, i) }
   }
 
+  claim if succeeds {
+    every i, each in result {
+      is_wind_on(each.wind_kn, column.levels[i], column, shelter, motion, attitude.roll)
+    }
+  }
+
   loadings = column.levels.map(level => Loading {
     sea: motion.acceleration(attitude, level.centre) * (F64(level.container.weight_kg) / 1000.0),
     wind: Wind.on(level, column, shelter, motion, attitude.roll),
@@ -112,6 +118,10 @@ pub fn forces(
     invariant every each in found { has_every_part(each.loads) }
     invariant every k, each in found {
       has_own_rods(each.loads, column, column.levels.size - 1 - k)
+    }
+
+    invariant every k, each in found {
+      identical(each.wind_kn, loadings[column.levels.size - 1 - k].wind.starboard_kn.abs())
     }
 
     hooked = pulls.filter(pull => pull.fitted.level == i)
