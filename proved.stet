@@ -172,8 +172,6 @@ pub proof fn no_box_is_wrongly_spared(ship: Tables, design: Motion, stacks: [Sta
           and take_wind(containers, ship, design, stacks[i], shelter)
       }
     }
-  } by {
-    prove answers(report, ship, design, stacks[i], shelters(ship, design, stacks)[i])
   }
 }
 
