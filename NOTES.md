@@ -1,15 +1,15 @@
 # Notes
 
 ## Open questions
-1. **Should a stack whose row isn't in positions.csv take shelter away?** Today it doesn't. It's unsolved and has no position, so it's nobody's neighbour. If it was meant as a second plan for the next row, the first plan still shelters.
+None.
 
 ## Rules that must always hold
 1. No rod in a final answer pushes: its tension is never negative.
-2. A slack rod is dropped and never put back, so the solving always ends. No rod that's reported as slack is stretched.
+2. A slack rod is dropped and never put back, so the solving always ends. No rod that's reported as slack is drawn out beyond its play.
 3. Every stack that I pass in gets its forces, or a named reason why not.
 4. A box is judged by the table row for its own bay and tier.
 5. Any force above that row's limit is flagged, and a stack with such a force, or with no answer, is never said to hold.
-6. The forces balance: the deck and the rods take all that the sea and the wind put on the boxes.
+6. The forces balance, with or without play: the deck and the rods take all that the sea and the wind put on the boxes.
 7. The package only reads, and only from the folder that I hand it.
 8. In tables that are accepted, no line's row is lost.
 9. A stack is never given forces with a lashing that its row may not use.
@@ -17,6 +17,8 @@
 11. No part of a box is spared the wind unless every neighbour has a box beside it at that height, and there's at least one.
 12. With no wind, a stack's forces and verdict come from the sea alone, whatever else is in the call.
 13. The order of the stacks changes no answer.
+14. With no play, a stack has just the answer that it has with every rod just tight.
+15. One stack's play, if it's in range, changes no other stack's answer.
 
 ## Other rules
 - Heave is left out.
@@ -24,11 +26,15 @@
 - Rolled to starboard, the wind comes from port, and rolled to port, from starboard, even if the roll is 0°. Upright there's none.
 - A box takes 0.0006125 × speed² kN/m² on its position's length times its unsheltered height. That acts straight across the deck, at the centre of the unsheltered area, and each end takes half.
 - A stack's neighbours are those in the same call and bay that are more than 0 m and at most 3 m to windward. A billionth of a metre more is allowed for rounding, so that rows at 1.4 m and 4.4 m are neighbours. Their `forward_m` isn't compared.
-- A neighbour covers the heights from its base to the top of its top box. It covers nothing if it's empty, if its position is shorter, or if it's refused for its lashing or its boxes, which includes `:rod_has_no_length`. One that's overloaded, or unsolved with `:overflow` or `:dropped_rod_stretched`, still shelters.
+- A stack whose row isn't in the tables is nobody's neighbour.
+- A neighbour covers the heights from its base to the top of its top box. It covers nothing if it's empty, if its position is shorter, or if it's refused for its lashing, its boxes or its play, which includes `:rod_has_no_length`. One that's overloaded, or unsolved with `:overflow` or `:dropped_rod_stretched`, still shelters.
 - Full roll and full pitch come together, which is harsher than most class rules.
+- A stack's play is one figure for all of its rods, in millimetres along the rod, and is 0 if it's left out.
+- A rod carries nothing until racking has drawn it out by the play, and is reported as slack until then. Beyond that, its tension is its stiffness, divided by its length, times the excess. Play doesn't change its length or slope.
+- The play must be from 0 to 50. Otherwise that stack is unsolved, with `:bad_play`, even if it has no rods or no boxes. A fault in the motion, the wind, or its position, lashing or boxes comes first, which includes `:rod_has_no_length`.
 - There's no twistlock play or rod pretension, so a rod is stretched by racking alone. A steep rod isn't refused.
 - The spec's "permitted loads by bay and tier" are the rod tension, the racking of the ends and sides, and the weight that a tier carries.
-- A dropped rod that ends up stretched isn't added back. Its stack is unsolved, with `:dropped_rod_stretched`. That takes a container more than about T²/4 metres below the axes, for a roll period of T seconds.
+- A dropped rod that ends up stretched beyond its play isn't added back. Its stack is unsolved, with `:dropped_rod_stretched`. That takes a container more than about T²/4 metres below the axes, for a roll period of T seconds.
 - Only the nine attitudes are tried, and no angle between level and a full swing.
 - A force that equals its limit passes.
 - A post's compression is the larger of those at its top and its bottom. The bottom's includes a quarter of the container's own weight, which errs on the safe side.
