@@ -19,7 +19,13 @@ pub data Container {
 }
 
 // The containers may be in any order. A stack with no lashing stands on twistlocks alone.
-pub data Stack { bay: Int, row: Int, lashing: Text?, containers: List<Container> }
+pub data Stack {
+  bay: Int,
+  row: Int,
+  lashing: Text?,
+  containers: List<Container>,
+  play_mm: F64 = 0.0,  // How far each of its rods is drawn out before it carries anything.
+}
 
 // Why a stack couldn't be solved.
 pub type Reason =
@@ -37,6 +43,7 @@ pub type Reason =
   | repeated_tier(tier: Int)
   | nothing_below(tier: Int)
   | rod_has_no_length(name: Text)
+  | bad_play
   | dropped_rod_stretched(name: Text)
   | overflow
 
@@ -59,6 +66,7 @@ Reason is Shown {
       :repeated_tier(tier) => "tier {tier} has more than one container"
       :nothing_below(tier) => "the container in tier {tier} has an empty slot below it"
       :rod_has_no_length(name) => "the rod {name} is anchored at its own casting"
+      :bad_play => "the rods need a play of 0 to 50 mm"
       :dropped_rod_stretched(name) => "the roll throws the containers opposite ways, and stretches the rod {name} after it's dropped"
       :overflow => "a force is too large to work out"
     }
@@ -77,8 +85,13 @@ pub spec fn Level.has_own_row(self, tables: Tables, bay: Int) -> Bool {
 pub data FittedRod { rod: Rod, level: Size, kn_per_m: F64, to_starboard: F64, to_up: F64 }
 
 // A stack that's ready to solve. Its levels run from the bottom up.
-pub data Column { length_m: F64, above_keel_m: F64, levels: List<Level>, rods: List<FittedRod> }
-  where rods.all(fitted => fitted.level < levels.size)
+pub data Column {
+  length_m: F64,
+  above_keel_m: F64,
+  levels: List<Level>,
+  rods: List<FittedRod>,
+  play_m: F64,
+} where rods.all(fitted => fitted.level < levels.size)
 
 pub fn Column.of(tables: Tables, stack: Stack) -> Column fails Reason {
   claim if succeeds { result.levels.size == stack.containers.size }
@@ -115,11 +128,15 @@ pub fn Column.of(tables: Tables, stack: Stack) -> Column fails Reason {
     none => []
   }
 
+  fitted = fit_all(rods, levels)
+  if not (0.0 <= stack.play_mm <= 50.0) { fail :bad_play }
+
   Column {
     length_m: position.length_m,
     above_keel_m: position.above_keel_m,
-    rods: fit_all(rods, levels),
     levels,
+    rods: fitted,
+    play_m: stack.play_mm / 1000.0,
   }
 }
 

@@ -49,6 +49,7 @@ test "a rod anchored at its own casting is refused, even if the heights don't ad
   expect 2.6 + 2.7 != 5.3
   stack = amidships("stub", [box(82), Container { ..box(84), height_m: 2.7 }])
   expect refusal(stack, ship([stub])) == :rod_has_no_length("short")
+  expect refusal(Stack { ..stack, play_mm: -1.0 }, ship([stub])) == :rod_has_no_length("short")
   expect refusal(stack, ship([Rod { ..stub, anchor_up_m: 5.299 }])) is none
 }
 
@@ -127,6 +128,7 @@ test wording {
   :repeated_tier(84)              => "tier 84 has more than one container"
   :nothing_below(84)              => "the container in tier 84 has an empty slot below it"
   :rod_has_no_length("upper")     => "the rod upper is anchored at its own casting"
+  :bad_play                       => "the rods need a play of 0 to 50 mm"
   :dropped_rod_stretched("upper") => "the roll throws the containers opposite ways, and stretches the rod upper after it's dropped"
   :overflow                       => "a force is too large to work out"
 }

@@ -126,6 +126,17 @@ test "a neighbour that's refused for its boxes or its lashing covers nothing" {
   expect reports[1].verdict() == :overloaded and uplift(reports[1]) == "367.1"
 }
 
+test "a neighbour with loose rods shelters, unless it's refused for its play" {
+  loose = Stack { ..empties(3), lashing: "bridge", play_mm: 1.5 }
+  sheltered = solve([empties(0), empties(1), loose])[1]
+  expect winds(sheltered, each(Roll.all)) == spared
+  expect sheltered.verdict() == :holds and uplift(sheltered) == "94.6"
+
+  reports = solve([empties(0), empties(1), Stack { ..loose, play_mm: -1.0 }])
+  expect reports[2].outcome == :unsolved(:bad_play)
+  expect reports[1].verdict() == :overloaded and uplift(reports[1]) == "367.1"
+}
+
 test "a neighbour that's unsolved only by its forces still shelters" {
   reports = solve([empties(1), stowed(3, [4_000, 4_000], 1e308)])
   expect reports[1].outcome == :unsolved(:overflow)
