@@ -3,6 +3,12 @@
 // Each end of a stack is a chain of springs, since each container's end frame racks in proportion
 // to the force across it. A rod is one more spring, from a joint of that chain to the ship. Joint 0
 // is the deck, and joint n is the top of the nth container, and so the bottom of the next.
+//
+// The rods are first solved as if they were just tight, which drops those that the stack sways
+// toward. Only then are the rest given their play. If they all had it from the start, the leeward
+// rods would push back on the stack, and a windward one that's needed could be dropped with them.
+// Under loads that all go one way, a windward rod that pushes only adds to the sway, so dropping
+// it can't stretch another.
 import ./force { End, Force }
 import ./stack { Column, FittedRod, Reason }
 import ./wind { Wind }
@@ -34,7 +40,7 @@ pub fn tensions(column: Column, loads: [Loading]) -> List<Tension> fails Reason 
 
   // Every rod is tried at first. Each later solving is without just those that were slack in the
   // one before, or pushed, so none is added back. The answer is the last solving's.
-  claim before solve(_, _, tried) {
+  claim before solve(_, _, tried, _) {
     if solve called {
       last solve returned earlier and drops_pushing(earlier, tried)
     } else {
@@ -44,15 +50,19 @@ pub fn tensions(column: Column, loads: [Loading]) -> List<Tension> fails Reason 
 
   claim if succeeds { last solve returned answer and identical(answer, result) }
 
-  var rods = List.filled(column.rods.size, Tension.taut(0.0))
+  var rods = List.filled(column.rods.size, Tension.taut(0.0)), has_play = column.play_m == 0.0
   loop {
-    decreases rods.count(rod => rod is not :slack)
+    decreases (if has_play { 0 } else { 1 }, rods.count(rod => rod is not :slack))
 
-    solved = solve(column, loads, rods)
+    solved = solve(column, loads, rods, if has_play { column.play_m } else { 0.0 })
     if solved.any(rod => not rod.kn().is_finite()) { fail :overflow }
     if solved.all(rod => rod.kn() >= 0.0) {
-      check_slack(column, loads, solved)
-      return solved
+      if has_play {
+        check_slack(column, loads, solved)
+        return solved
+      }
+
+      has_play = true
     }
 
     rods = drop_pushing(solved)
@@ -66,7 +76,7 @@ fn check_slack(column: Column, loads: [Loading], rods: [Tension]) fails Reason {
 
   claim if fails reason { reason.is_from_solving(column) }
 
-  for i, kn in stretch_kn(column, loads, rods) {
+  for i, kn in stretch_kn(column, loads, rods, column.play_m) {
     if rods[i] is :slack and kn > 0.0 { fail :dropped_rod_stretched(column.rods[i].rod.name) }
   }
 }
@@ -88,7 +98,8 @@ fn drop_pushing(rods: [Tension]) -> List<Tension> {
 }
 
 // Solves the stack as if each rod that's still taut could push as well as pull.
-fn solve(column: Column, loads: [Loading], rods: [Tension]) -> List<Tension> fails Reason {
+fn solve(column: Column, loads: [Loading], rods: [Tension], play_m: F64) -> List<Tension>
+    fails Reason {
   require loads.size == column.levels.size, rods.size == column.rods.size
 
   claim if succeeds { result.size == rods.size }
@@ -96,19 +107,20 @@ fn solve(column: Column, loads: [Loading], rods: [Tension]) -> List<Tension> fai
     every i, rod in rods { (result[i] is :slack) == (rod is :slack) }
   }
 
-  kns = stretch_kn(column, loads, rods)
+  kns = stretch_kn(column, loads, rods, play_m)
   List.filled_by(rods.size, i => if rods[i] is :slack { :slack } else { :taut(kns[i]) })
 }
 
 // Sways the stack against its taut rods, and returns the tension that this would give each rod,
 // whether it's taut or not.
-fn stretch_kn(column: Column, loads: [Loading], rods: [Tension]) -> List<F64> fails Reason {
+fn stretch_kn(column: Column, loads: [Loading], rods: [Tension], play_m: F64) -> List<F64>
+    fails Reason {
   require loads.size == column.levels.size, rods.size == column.rods.size
 
   claim if succeeds { result.size == rods.size }
 
-  fore = sway(column, loads, rods, :fore)
-  aft = sway(column, loads, rods, :aft)
+  fore = sway(column, loads, rods, play_m, :fore)
+  aft = sway(column, loads, rods, play_m, :aft)
   column.rods.map(fitted => {
     joints = match fitted.rod.corner.end {
       :fore => fore
@@ -116,12 +128,13 @@ fn stretch_kn(column: Column, loads: [Loading], rods: [Tension]) -> List<F64> fa
     }
 
     // Swaying toward the anchor shortens the rod. Subtracting from 0 avoids a tension of -0.
-    0.0 - fitted.kn_per_m * fitted.to_starboard * joints[joint(fitted)]
+    0.0 - fitted.kn_per_m * fitted.to_starboard * joints[joint(fitted)] - fitted.kn_per_m * play_m
   })
 }
 
 // Returns how far each joint of one end moves to starboard, in metres.
-fn sway(column: Column, loads: [Loading], rods: [Tension], end: End) -> List<F64> fails Reason {
+fn sway(column: Column, loads: [Loading], rods: [Tension], play_m: F64, end: End) -> List<F64>
+    fails Reason {
   require loads.size == column.levels.size, rods.size == column.rods.size
 
   claim if succeeds { result.size == column.levels.size + 1 }
@@ -143,6 +156,9 @@ fn sway(column: Column, loads: [Loading], rods: [Tension], end: End) -> List<F64
   for i, fitted in column.rods {
     if fitted.rod.corner.end == end and rods[i] is not :slack {
       hold[joint(fitted)] += fitted.kn_per_m * fitted.to_starboard * fitted.to_starboard
+
+      // A loose rod pulls like a tight one, less the force that would draw it out by its play.
+      push[joint(fitted)] -= fitted.kn_per_m * play_m * fitted.to_starboard
     }
   }
 

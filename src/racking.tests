@@ -1,6 +1,6 @@
 import ./force { Corner }
 import ./samples { amidships, box, ship }
-import ./stack { width_m }
+import ./stack { Stack, width_m }
 import ./tables { Rod }
 
 // Returns a 5 m rod from the top of a tier, whose anchor is 3 m across and 4 m down. Its stiffness
@@ -22,9 +22,9 @@ fn cross_rod(tier: Int, corner: Corner) -> Rod {
 fn thrown(kns: [F64]) -> List<Loading> { kns.map(kn => Loading { sea: Force { starboard: kn } }) }
 
 // Pushes each container to starboard by so many kN.
-fn pushed(rods: [Rod], kns: [F64]) -> List<Tension> {
+fn pushed(rods: [Rod], kns: [F64], play_mm: F64 = 0.0) -> List<Tension> {
   stack = amidships("test", List.filled_by(kns.size, i => box(82 + 2 * i)))
-  tensions(Column.of(ship(rods), stack), thrown(kns))
+  tensions(Column.of(ship(rods), Stack { ..stack, play_mm }), thrown(kns))
 }
 
 test "the rod that would push is dropped, and the other takes its share" {
@@ -53,7 +53,7 @@ test "dropping one rod can slacken another" {
   rods = [cross_rod(82, :aft_starboard), cross_rod(84, :aft_starboard)]
   column = Column.of(ship(rods), amidships("test", [box(82), box(84)]))
   loads = thrown([400.0, -220.0])
-  first = solve(column, loads, [:taut(0.0), :taut(0.0)])
+  first = solve(column, loads, [:taut(0.0), :taut(0.0)], 0.0)
   expect first[0].kn() > 0.0 and first[1].kn() < 0.0
   expect tensions(column, loads) == [:slack, :slack]
 }
@@ -83,4 +83,22 @@ test "a hundred thin rods share what one thick rod would take" {
   thin = List.filled_by(100, i => Rod { ..thick, name: "{i}", stiffness_kn: 500.0 })
   whole = pushed([thick], [200.0, 200.0])[0].kn()
   expect pushed(thin, [200.0, 200.0]).count(rod => rod.kn().is_near(whole / 100.0, 1e-9)) == 100
+}
+
+test "a loose rod carries only what's left once its play is taken up" {
+  cross = [cross_rod(82, :aft_port), cross_rod(82, :aft_starboard)]
+
+  // With no rod, the frame would rack far enough to draw one out by 7.3 mm. Against both rods it's
+  // only 2.5 mm, so with more play than that they'd both seem to be slack.
+  play_mm = each(1.0, 3.0, 7.2)
+  pull = (45.0 / 3_700.0 - play_mm / 1000.0 / 0.6) / (1.0 / 3_700.0 + 1.0 / 3_600.0) / 0.6
+  expect pushed(cross, [200.0], play_mm) is [:slack, :taut(kn)] and kn.is_near(pull, 1e-9)
+  expect pushed(cross, [-200.0], play_mm) is [:taut(kn), :slack] and kn.is_near(pull, 1e-9)
+  expect pushed(cross, [200.0], 7.3) == [:slack, :slack]
+}
+
+test "a loose rod that nothing stretches is slack" {
+  rod = cross_rod(82, each(Corner.all))
+  expect pushed([rod], [0.0], 0.001) == [:slack]
+  expect pushed([Rod { ..rod, casting: :bottom }], [200.0], 0.001) == [:slack]
 }
