@@ -51,6 +51,7 @@ data World {
   position: Position,
   boxes: List<Container>,
   rods: List<Rod>,
+  play_mm: F64 = 0.0,
   others: List<Other> = [],
 }
 
@@ -132,6 +133,7 @@ fn World.stacks(self) -> List<Stack> {
     row: 1,
     lashing: if @rods.is_empty() { none } else { "any" },
     containers: @boxes,
+    play_mm: @play_mm,
   }
 
   [stack] + @others.map(other => Stack {
@@ -278,7 +280,7 @@ fn eliminate(take equations: List<List<F64>>) -> List<F64> {
 
 // Returns the tensions of the rods at one end, where `end` is 1 for fore and -1 for aft.
 fn World.tensions(self, own: [Push], end: F64, rods: [Rod]) -> List<F64> {
-  n = @boxes.size
+  (n, play) = (@boxes.size, @play_mm * 0.001)
   for taut in 0..(1 << rods.size) {
     var rows = List.filled(n + 1, List.filled(n + 2, 0.0))
     for i, box in @boxes {
@@ -303,6 +305,7 @@ fn World.tensions(self, own: [Push], end: F64, rods: [Rod]) -> List<F64> {
       (line, length) = @line(rod)
       if is_in(taut, i) {
         rows[joint(rod)][joint(rod)] += rod.stiffness_kn / length * line.fy * line.fy
+        rows[joint(rod)][n + 1] -= rod.stiffness_kn / length * line.fy * play
       }
     }
 
@@ -310,7 +313,8 @@ fn World.tensions(self, own: [Push], end: F64, rods: [Rod]) -> List<F64> {
     sway = eliminate(rows)
     stretched = rods.map(rod => {
       (line, length) = @line(rod)
-      -sway[joint(rod)] * line.fy * rod.stiffness_kn / length
+      drawn_out = -sway[joint(rod)] * line.fy
+      (drawn_out - play) * rod.stiffness_kn / length
     })
 
     agrees = List.filled_by(rods.size, i => if is_in(taut, i) {
@@ -414,13 +418,18 @@ test "a stack that's thrown both ways gets the model's forces, or none" (
   boxes: Boxes,
   rods: [RodPlan; 5],
 ) {
-  // Rods only affect each other at the same end, so they're all put aft.
-  aft = rods.map(rod => RodPlan {
+  expect_agreement_or_refusal(world(sea, boxes, all_aft(rods)).bent_at(each(40, 55, 70)))
+}
+
+// Rods only affect each other at the same end.
+fn all_aft(rods: [RodPlan]) -> List<RodPlan> {
+  rods.map(rod => RodPlan {
     ..rod,
     corner: if sides(rod.corner).1 > 0.0 { :aft_starboard } else { :aft_port },
   })
+}
 
-  case = world(sea, boxes, aft).bent_at(each(40, 55, 70))
+fn expect_agreement_or_refusal(case: World) {
   match case.outcome() {
     :solved(containers) => expect_agreement(case, containers)
     :unsolved(reason) => expect reason is :dropped_rod_stretched(_) and case.is_thrown_both_ways()
@@ -669,4 +678,58 @@ test "with no wind, the other stacks change nothing" (
 ) {
   alone = world(sea, boxes, rods)
   expect alone.among(rows).outcome() == alone.outcome()
+}
+
+// Half of these plays are under 7 mm, where some rods are taut and others aren't.
+fn World.loosened(self, share: Percent) -> World {
+  World { ..self, play_mm: 50.0 * between(0.02, 1.0, share).powi(3) }
+}
+
+test "with play, a stack that's thrown one way gets the model's forces, and they balance" (
+  sea: SeaPlan,
+  boxes: Boxes,
+  rods: Rods,
+  play: Percent,
+  speed: Percent,
+) {
+  case = world(sea, boxes, each(copy rods, all_aft(rods))).loosened(play).in_wind(speed)
+  containers = case.solve()
+  expect_agreement(case, containers)
+  expect_balance(case, containers)
+}
+
+test "with play, a stack that's thrown both ways gets the model's forces, or none" (
+  sea: SeaPlan,
+  boxes: Boxes,
+  rods: [RodPlan; 5],
+  play: Percent,
+) {
+  case = world(sea, boxes, all_aft(rods)).bent_at(each(40, 55, 70))
+  expect_agreement_or_refusal(case.loosened(play))
+}
+
+test "with play, a rod is called slack just if it carries nothing" (
+  sea: SeaPlan,
+  boxes: Boxes,
+  rods: Rods,
+  play: Percent,
+) {
+  case = world(sea, boxes, rods).loosened(play)
+  for container in case.solve() {
+    for forces in container.cases {
+      idle = case.rods.filter(rod => rod.tier == container.tier and tension(forces, rod) == 0.0)
+      expect forces.slack_rods == idle.map(rod => rod.name)
+    }
+  }
+}
+
+test "one stack's play changes no other stack's answer" (
+  sea: SeaPlan,
+  boxes: Boxes,
+  rods: Rods,
+  rows: Rows,
+  play: Percent,
+) {
+  case = world(sea, boxes, rods).in_wind(60).among(rows)
+  expect case.loosened(play).reports()[1..] == case.reports()[1..]
 }
