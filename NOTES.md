@@ -5,7 +5,7 @@ None.
 
 ## Rules that must always hold
 1. No rod in a final answer pushes: its tension is never negative.
-2. A slack rod is dropped and never put back, so the solving always ends. No rod that's reported as slack is drawn out beyond its play.
+2. A slack rod is dropped and never put back, so the solving always ends. No rod that's reported as slack is drawn out beyond its play, but for a billionth of that play, which is allowed for rounding.
 3. Every stack that I pass in gets its forces, or a named reason why not.
 4. A box is judged by the table row for its own bay and tier.
 5. Any force above that row's limit is flagged, and a stack with such a force, or with no answer, is never said to hold.
@@ -17,7 +17,7 @@ None.
 11. No part of a box is spared the wind unless every neighbour has a box beside it at that height, and there's at least one.
 12. With no wind, a stack's forces and verdict come from the sea alone, whatever else is in the call.
 13. The order of the stacks changes no answer.
-14. With no play, a stack has just the answer that it has with every rod just tight.
+14. With no play, a stack has just the answer that it had before play could be given.
 15. One stack's play, if it's in range, changes no other stack's answer.
 
 ## Other rules

@@ -77,7 +77,12 @@ fn check_slack(column: Column, loads: [Loading], rods: [Tension]) fails Reason {
   claim if fails reason { reason.is_from_solving(column) }
 
   for i, kn in stretch_kn(column, loads, rods, column.play_m) {
-    if rods[i] is :slack and kn > 0.0 { fail :dropped_rod_stretched(column.rods[i].rod.name) }
+    // A rod that's drawn out by just its play may be rounded to push, and then to pull once
+    // dropped.
+    rounding_kn = column.rods[i].kn_per_m * column.play_m * 1e-9
+    if rods[i] is :slack and kn > rounding_kn {
+      fail :dropped_rod_stretched(column.rods[i].rod.name)
+    }
   }
 }
 

@@ -152,3 +152,18 @@ test "any other fault comes before a bad play" {
   ])
   expect lashing.solve(tables, design, [stack])[0].outcome == :unsolved(reason)
 }
+
+// Halving the gap ends at the very play that a rod is drawn out by, give or take rounding.
+test "a search for the play at which the rods go slack is never refused" {
+  (rods, tonnes) = (each("deck", "bridge"), List.filled(3, each(2..=12)))
+  taut_count = each(2, 4)
+  var low_mm = 0.0, high_mm = 50.0
+  for _ in 0..64 {
+    middle_mm = (low_mm + high_mm) / 2.0
+    report = solve([stowed(1, rods, tonnes, middle_mm)])[0]
+    expect report.verdict() == :holds
+    if 8 - slack_count(report, 3) >= taut_count { low_mm = middle_mm } else { high_mm = middle_mm }
+  }
+
+  expect 0.0 < low_mm < 50.0
+}
