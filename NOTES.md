@@ -43,7 +43,7 @@ None.
 - Containers may come in any order, but must fill their bay's tiers from the position's `bottom_tier` up, with no gap. The tiers are those in limits.csv, however they're numbered.
 - A weight of 0 is taken to be missing, so its stack is unsolved.
 - A container's centre of gravity may be anywhere from its base to its top, and its height and both ends' stiffnesses must be above 0.
-- A stack is unsolved if a force, or the stiffness of a joint with its rods, is too large for a float.
+- A stack is unsolved if a force, or the stiffness of a joint with its rods, is too large for a float. So is one with a loose rod whose tension would be lost in rounding, since it takes over 10¹² kN to stretch it by its play. Both get `:overflow`.
 - An empty stack holds, if its position, its lashing and the motion are valid.
 - A motion needs angles of 0 to 90 degrees and periods above 0, even for an angle of 0. Otherwise every stack is unsolved.
 - Stacks don't lean on each other, and two plans for one position don't affect each other.

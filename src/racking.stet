@@ -13,6 +13,10 @@ import ./force { End, Force }
 import ./stack { Column, FittedRod, Reason }
 import ./wind { Wind }
 
+// A loose rod's tension is the difference of two forces, one of which draws it out by its play. If
+// that's above this, rounding could cost 0.001 kN, and in the end all of the tension.
+const largest_play_kn = 1e12
+
 // What's put on one container. The sea's force acts at its centre of gravity.
 pub data Loading { sea: Force, wind: Wind = Wind {} }
 
@@ -163,7 +167,9 @@ fn sway(column: Column, loads: [Loading], rods: [Tension], play_m: F64, end: End
       hold[joint(fitted)] += fitted.kn_per_m * fitted.to_starboard * fitted.to_starboard
 
       // A loose rod pulls like a tight one, less the force that would draw it out by its play.
-      push[joint(fitted)] -= fitted.kn_per_m * play_m * fitted.to_starboard
+      play_kn = fitted.kn_per_m * play_m
+      if play_kn > largest_play_kn { fail :overflow }
+      push[joint(fitted)] -= play_kn * fitted.to_starboard
     }
   }
 

@@ -102,3 +102,15 @@ test "a loose rod that nothing stretches is slack" {
   expect pushed([rod], [0.0], 0.001) == [:slack]
   expect pushed([Rod { ..rod, casting: :bottom }], [200.0], 0.001) == [:slack]
 }
+
+test "a loose rod that's all but rigid gets its tension or none, and isn't said to carry nothing" {
+  power = each(12..=308)
+  rod = Rod { ..cross_rod(82, :aft_starboard), stiffness_kn: 10.0.powi(power) }
+  if power > 15 {
+    expect pushed([rod], [200.0], 3.0) fails :overflow
+  } else {
+    // The frame racks by 5 mm to take up the play, and the rod takes the rest of the 45 kN.
+    pull = (45.0 - 3_700.0 * 0.005) / 0.6
+    expect pushed([rod], [200.0], 3.0)[0].kn().is_near(pull, 0.001)
+  }
+}
