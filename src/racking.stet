@@ -5,10 +5,9 @@
 // is the deck, and joint n is the top of the nth container, and so the bottom of the next.
 //
 // The rods are first solved as if they were just tight, which drops those that the stack sways
-// toward. Only then are the rest given their play. If they all had it from the start, the leeward
-// rods would push back on the stack, and a windward one that's needed could be dropped with them.
-// Under loads that all go one way, a windward rod that pushes only adds to the sway, so dropping
-// it can't stretch another.
+// toward. Only then are the rest given their play. Otherwise those rods would hold the stack back,
+// and one that's needed could seem slack and be dropped with them. If the loads all go one way, any
+// rod that then pushes is adding to the sway, so dropping it can't stretch another.
 import ./force { End, Force }
 import ./stack { Column, FittedRod, Reason }
 import ./wind { Wind }
@@ -54,19 +53,19 @@ pub fn tensions(column: Column, loads: [Loading]) -> List<Tension> fails Reason 
 
   claim if succeeds { last solve returned answer and identical(answer, result) }
 
-  var rods = List.filled(column.rods.size, Tension.taut(0.0)), has_play = column.play_m == 0.0
+  var rods = List.filled(column.rods.size, Tension.taut(0.0)), has_full_play = column.play_m == 0.0
   loop {
-    decreases (if has_play { 0 } else { 1 }, rods.count(rod => rod is not :slack))
+    decreases (if has_full_play { 0 } else { 1 }, rods.count(rod => rod is not :slack))
 
-    solved = solve(column, loads, rods, if has_play { column.play_m } else { 0.0 })
+    solved = solve(column, loads, rods, if has_full_play { column.play_m } else { 0.0 })
     if solved.any(rod => not rod.kn().is_finite()) { fail :overflow }
     if solved.all(rod => rod.kn() >= 0.0) {
-      if has_play {
+      if has_full_play {
         check_slack(column, loads, solved)
         return solved
       }
 
-      has_play = true
+      has_full_play = true
     }
 
     rods = drop_pushing(solved)
