@@ -1,5 +1,5 @@
 // Reads a large ship's tables from a real folder, and solves her whole deck of 28,800 containers,
-// with and without wind. It then solves thousands of plans for two neighbouring rows.
+// with and without wind and play. It then solves thousands of plans for two neighbouring rows.
 import grants
 import io
 import lashing { Container, Corner, Motion, Report, Stack, Swing, Tables, Verdict }
@@ -52,12 +52,12 @@ fn rods_csv() -> Text {
   text
 }
 
-fn stack(bay: Int, row: Int) -> Stack {
+fn stack(bay: Int, row: Int, play_mm: F64 = 0.0) -> Stack {
   containers = List.filled_by(tiers, tier => {
     Container { id: "{bay} {row} {tier}", tier, weight_kg: 26_000 - 2_000 * tier, height_m: 2.591 }
   })
 
-  Stack { bay, row, lashing: "bridge", containers }
+  Stack { bay, row, lashing: "bridge", containers, play_mm }
 }
 
 // Each container has 13 parts of its own, and the stack has 8 rods.
@@ -97,9 +97,11 @@ fn main() -> u8 {
 
   tables = lashing.read_tables(grants.readable("tmp/full_deck"))
   deck = List.filled_by(bays * rows, i => stack(i / rows, i % rows))
+  loose = List.filled_by(bays * rows, i => stack(i / rows, i % rows, F64(i % 51)))
   plans = List.filled_by(4_000, i => stack(0, i % 2))
   is_passed = solves_rightly(tables, 0.0, deck, rows - 1)
     and solves_rightly(tables, 40.0, deck, rows - 1)
+    and solves_rightly(tables, 40.0, loose, rows - 1)
     and solves_rightly(tables, 40.0, plans, 1)
   if is_passed { 0 } else { 1 }
 }
