@@ -53,6 +53,11 @@ pub fn tensions(column: Column, loads: [Loading]) -> List<Tension> fails Reason 
 
   claim if succeeds { last solve returned answer and identical(answer, result) }
 
+  // No answer is given with the rods tighter than they are.
+  claim if succeeds {
+    last solve(_, _, _, play_m) returned _ and identical(play_m, column.play_m)
+  }
+
   var rods = List.filled(column.rods.size, Tension.taut(0.0)), has_full_play = column.play_m == 0.0
   loop {
     decreases (if has_full_play { 0 } else { 1 }, rods.count(rod => rod is not :slack))

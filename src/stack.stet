@@ -322,6 +322,12 @@ spec fn Container.stands(
 pub spec fn Stack.is_sound(self, tables: Tables) -> Bool {
   opaque
 
+  @is_sound_but_for_play(tables) and @has_sound_play()
+}
+
+pub spec fn Stack.has_sound_play(self) -> Bool { @play_mm >= 0.0 and @play_mm <= 50.0 }
+
+spec fn Stack.is_sound_but_for_play(self, tables: Tables) -> Bool {
   tables.position(@bay, @row) is some(position)
     and (if @lashing is some(name) {
       tables.rods(@bay, name) is not none and tables.may_use(position, name)
@@ -344,6 +350,7 @@ pub spec fn Reason.is_true_of(self, tables: Tables, stack: Stack) -> Bool {
     :rod_has_no_length(name) => stack.lashing is some(lashing)
       and tables.rods(stack.bay, lashing) is some(rods)
       and rods.any(rod => rod.name == name)
+    :bad_play => stack.is_sound_but_for_play(tables) and not stack.has_sound_play()
     else => tables.position(stack.bay, stack.row) is some(position)
       and @is_about_a_container(tables, stack.bay, position, stack.containers)
   }
@@ -383,7 +390,7 @@ spec fn Reason.is_about_a_container(
   }
 }
 
-// Its place and its rods are those of the stack's own bay, row and lashing.
+// Its place and its rods are those of the stack's own bay, row and lashing, with the stack's play.
 pub spec fn Column.is_set_up_from(self, tables: Tables, stack: Stack) -> Bool {
   tables.position(stack.bay, stack.row) is some(position)
     and position.bay == stack.bay
@@ -392,6 +399,7 @@ pub spec fn Column.is_set_up_from(self, tables: Tables, stack: Stack) -> Bool {
     and identical(@above_keel_m, position.above_keel_m)
     and stand_at(@levels, position)
     and are_fitted(@rods, stack.own_rods(tables), @levels)
+    and identical(@play_m, stack.play_mm / 1000.0)
 }
 
 // Returns one of the rows of the stack's bay.
