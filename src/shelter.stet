@@ -201,6 +201,13 @@ spec fn all_cover(rows: Map<Int, Row>, own: Position, windward: Side, height_m: 
   }
 }
 
+// Stacks only affect each other by what they cover, and no play that's in range changes that.
+pub proof fn play_keeps_cover(tables: Tables, stack: Stack, play_mm: F64) {
+  require 0.0 <= stack.play_mm <= 50.0, 0.0 <= play_mm <= 50.0
+
+  claim identical(cover_of(tables, Stack { ..stack, play_mm }), cover_of(tables, stack))
+}
+
 proof fn rows_stand_for_stacks(
   bays: Map<Int, Map<Int, Row>>,
   tables: Tables,
