@@ -137,6 +137,8 @@ test "any other fault comes before a bad play" {
     (Stack { ..loose, lashing: "bridge" }, sea, :lashing_not_for_row("bridge")),
     (stowed(3, none, [4, 4, 0, 4, 4], 50.5, 2.896), sea, :bad_weight(86)),
     (stowed(3, none, [4; 6], 50.5), sea, :no_limits(92)),
+    (Stack { ..loose, containers: loose.containers + loose.containers }, sea, :repeated_tier(82)),
+    (Stack { ..loose, containers: loose.containers[1..] }, sea, :nothing_below(84)),
   )
   tables = ship_with([
     Position {
