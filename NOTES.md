@@ -1,7 +1,7 @@
 # Notes
 
 ## Open questions
-None.
+1. **Should a stack with play be tried at angles short of a full roll?** Today only the nine attitudes are. A twistlock, post or end can carry more just before the rods take up their play than at the full roll, by tens of kN. That changed no verdict on generated stacks, since it wasn't the stack's worst force, but it could if one tier's limits were much lower than the rest.
 
 ## Rules that must always hold
 1. No rod in a final answer pushes: its tension is never negative.
