@@ -27,7 +27,7 @@
 - A box takes 0.0006125 × speed² kN/m² on its position's length times its unsheltered height. That acts straight across the deck, at the centre of the unsheltered area, and each end takes half.
 - A stack's neighbours are those in the same call and bay that are more than 0 m and at most 3 m to windward. A billionth of a metre more is allowed for rounding, so that rows at 1.4 m and 4.4 m are neighbours. Their `forward_m` isn't compared.
 - A stack whose row isn't in the tables is nobody's neighbour.
-- A neighbour covers the heights from its base to the top of its top box. It covers nothing if it's empty, if its position is shorter, or if it's refused for its lashing, its boxes or its play, which includes `:rod_has_no_length`. One that's overloaded, or unsolved with `:overflow` or `:dropped_rod_stretched`, still shelters.
+- A neighbour covers the heights from its base to the top of its top box. It covers nothing if it's empty, if its position is shorter, or if it's refused for its play, its lashing or its boxes, which includes `:rod_has_no_length`. One that's overloaded, or unsolved with `:overflow` or `:dropped_rod_stretched`, still shelters.
 - Full roll and full pitch come together, which is harsher than most class rules.
 - A stack's play is one figure for all of its rods, in millimetres along the rod, and is 0 if it's left out.
 - A rod carries nothing until racking has drawn it out by the play, and is reported as slack until then. Beyond that, its tension is its stiffness, divided by its length, times the excess. Play doesn't change its length or slope.
