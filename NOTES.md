@@ -1,7 +1,7 @@
 # Notes
 
 ## Open questions
-1. **Should a stack with play be tried at angles short of a full roll?** Today only the nine attitudes are. A twistlock, post or end can carry more just before the rods take up their play than at the full roll, by tens of kN. That changed no verdict on generated stacks, since it wasn't the stack's worst force, but it could if one tier's limits were much lower than the rest.
+None.
 
 ## Rules that must always hold
 1. No rod in a final answer pushes: its tension is never negative.
@@ -35,7 +35,7 @@
 - There's no twistlock play or rod pretension, so a rod is stretched by racking alone. A steep rod isn't refused.
 - The spec's "permitted loads by bay and tier" are the rod tension, the racking of the ends and sides, and the weight that a tier carries.
 - A dropped rod that ends up stretched beyond its play isn't added back. Its stack is unsolved, with `:dropped_rod_stretched`. That takes a container more than about T²/4 metres below the axes, for a roll period of T seconds.
-- Only the nine attitudes are tried, and no angle between level and a full swing.
+- Only the nine attitudes are tried, with or without play, and no angle between level and a full swing.
 - A force that equals its limit passes.
 - A post's compression is the larger of those at its top and its bottom. The bottom's includes a quarter of the container's own weight, which errs on the safe side.
 - A rod whose tier has no container isn't fitted, and isn't reported. A slack rod is reported with a tension of 0.
