@@ -162,3 +162,22 @@ test "a lashing that the row may not use is the reason, even if a container has 
   name_lashings()
   expect solve(22, 5, "bridge", boxes(1, 0)).outcome == not_for_row("bridge")
 }
+
+// Solves five boxes in bay 22, row 1, which are close to their limits with `deck`.
+fn laden(rods: Text, top_kg: Int = 13_000) -> Report {
+  weights_kg = [26_000, 24_000, 22_000, 20_000, top_kg]
+  solve(22, 1, rods, List.filled_by(5, i => boxes(1, weights_kg[i], from_tier: 82 + 2 * i)[0]))
+}
+
+test "an overloaded stack isn't passed because its top box is given in tonnes" {
+  report = laden("deck", 20_000)
+  expect report.verdict() == :overloaded and worst(report, is_twistlock) == "284.3 kN in tier 82"
+  expect laden("deck", each(20, 999)).outcome == :unsolved(:bad_weight(90))
+}
+
+test "a box may weigh just 1,000 kg" {
+  report = laden("deck", 1_000)
+  expect report.verdict() == :holds
+  expect worst(report, is_twistlock).starts_with("134.4 kN")
+  expect worst(report, is_post) == "650.9 kN in tier 82"
+}

@@ -118,6 +118,7 @@ test "of two plans for the next row, only what both cover counts, in any order" 
 test "a neighbour that's refused for its boxes or its lashing covers nothing" {
   (refused, reason) = each<(Stack, lashing.Reason)>(
     (stowed(3, [4_000, 4_000, 0, 4_000, 4_000]), :bad_weight(86)),
+    (stowed(3, [4_000, 4_000, 4_000, 4_000, 4]), :bad_weight(90)),
     (Stack { ..empties(3), lashing: "tower" }, :unknown_lashing("tower")),
   )
   reports = solve([empties(0), empties(1), refused])
