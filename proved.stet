@@ -153,6 +153,15 @@ pub proof fn no_lashing_is_borrowed(ship: Tables, design: Motion, stacks: [Stack
   }
 }
 
+// No container weighs under a tonne, so the forces from such a weight would be too small.
+pub proof fn no_light_box_gets_forces(ship: Tables, design: Motion, stacks: [Stack]) {
+  claim every i, report in solve(ship, design, stacks) {
+    if report.outcome is :solved(_) {
+      every container in stacks[i].containers { container.weight_kg >= 1_000 }
+    }
+  }
+}
+
 // With no wind, a stack gets just the report that it gets alone.
 pub proof fn no_wind_no_neighbours(ship: Tables, design: Motion, stacks: [Stack]) {
   require design.wind_m_per_s == 0.0

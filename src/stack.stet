@@ -290,7 +290,7 @@ internal fn Container.racking_kn_per_m(self, end: End) -> F64 {
 spec fn is_above_0(number: F64) -> Bool { number.is_finite() and 0.0 < number }
 
 spec fn Container.is_sound(self) -> Bool {
-  @weight_kg > 0
+  @weight_kg >= 1_000
     and is_above_0(@height_m)
     and 0.0 <= @centre_of_gravity <= 1.0
     and is_above_0(@door_end_kn_per_m)
@@ -375,7 +375,7 @@ spec fn Reason.is_about_a_container(
   any box in containers {
     match self {
       :no_limits(tier) => box.tier == tier and tables.limits_for(bay, tier) is none
-      :bad_weight(tier) => box.tier == tier and box.weight_kg <= 0
+      :bad_weight(tier) => box.tier == tier and box.weight_kg < 1_000
       :bad_height(tier) => box.tier == tier and not is_above_0(box.height_m)
       :bad_centre_of_gravity(tier) => box.tier == tier and not (0.0 <= box.centre_of_gravity <= 1.0)
       :bad_stiffness(tier) => box.tier == tier
