@@ -19,6 +19,7 @@ None.
 13. The order of the stacks changes no answer.
 14. With no play, a stack has just the answer that it had before play could be given.
 15. One stack's play, if it's in range, changes no other stack's answer.
+16. No stack with a box under 1,000 kg is given forces, or shelters another.
 
 ## Other rules
 - Heave is left out.
@@ -41,7 +42,6 @@ None.
 - A rod whose tier has no container isn't fitted, and isn't reported. A slack rod is reported with a tension of 0.
 - A rod is judged by the row of the container that it's hooked to, and a twistlock by the row of the container on top of it.
 - Containers may come in any order, but must fill their bay's tiers from the position's `bottom_tier` up, with no gap. The tiers are those in limits.csv, however they're numbered.
-- A weight of 0 is taken to be missing, so its stack is unsolved.
 - A container's centre of gravity may be anywhere from its base to its top, and its height and both ends' stiffnesses must be above 0.
 - A stack is unsolved if a force, or the stiffness of a joint with its rods, is too large for a float. So is one with a loose rod whose tension would be lost in rounding, since it takes over 10¹² kN to stretch it by its play. Both get `:overflow`.
 - An empty stack holds, if its position, its lashing and the motion are valid.

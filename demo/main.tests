@@ -21,7 +21,7 @@ test "the top-heavy stack is flagged, either remedy saves it, and a gale lifts a
     "Bay 22, row 1: holds",
     "Bay 22, row 2: holds",
     "Bay 22, row 3: unsolved",
-    "  the container in tier 84 needs a weight above 0",
+    "  the container in tier 84 needs a weight of at least 1,000 kg",
     "Empty boxes, in a wind of 40 m/s:",
     "Bay 22, row 0: holds",
     "  wind on each box, from the deck up: 34.0, 34.0, 34.0, 34.0, 34.0 kN",

@@ -6,6 +6,9 @@ import ./tables { Limits, Position, Rod, Tables }
 // The distance across an ISO container, between the centres of its corner castings.
 pub const width_m = 2.259
 
+// No container is lighter, so a smaller weight is missing, or is in tonnes.
+const least_weight_kg = 1_000
+
 // The defaults are those that class rules commonly take for a steel box.
 pub data Container {
   id: Text,
@@ -57,7 +60,8 @@ Reason is Shown {
       :lashing_not_for_row(name) =>
         "the lashings column of positions.csv doesn't name {name} for this row"
       :no_limits(tier) => "limits.csv doesn't have tier {tier} of this bay"
-      :bad_weight(tier) => "the container in tier {tier} needs a weight above 0"
+      :bad_weight(tier) =>
+        "the container in tier {tier} needs a weight of at least {least_weight_kg.with_commas()} kg"
       :bad_height(tier) => "the container in tier {tier} needs a height above 0"
       :bad_centre_of_gravity(tier) =>
         "the container in tier {tier} has its centre of gravity outside it"
@@ -269,7 +273,7 @@ fn fit(rod: Rod, level: Size, hooked_to: Level) -> FittedRod fails Reason {
 }
 
 fn Container.flaw(self) -> Reason? {
-  if @weight_kg <= 0 { return :bad_weight(@tier) }
+  if @weight_kg < least_weight_kg { return :bad_weight(@tier) }
   if not is_positive(@height_m) { return :bad_height(@tier) }
   if not (0.0 <= @centre_of_gravity <= 1.0) { return :bad_centre_of_gravity(@tier) }
   if not End.all.all(end => is_positive(@racking_kn_per_m(end))) { return :bad_stiffness(@tier) }

@@ -97,7 +97,8 @@ test "a container is accepted up to the very edge of each range, and no further"
     (Container { ..box(82), door_end_kn_per_m: 1e-9, closed_end_kn_per_m: 1e-9 }, none),
     (Container { ..box(82), door_end_kn_per_m: 0.0 }, :bad_stiffness(82)),
     (Container { ..box(82), closed_end_kn_per_m: 0.0 }, :bad_stiffness(82)),
-    (Container { ..box(82), weight_kg: 1, height_m: 1e-9 }, none),
+    (Container { ..box(82), weight_kg: 1_000, height_m: 1e-9 }, none),
+    (box(82, 999), :bad_weight(82)),
   )
   expect refusal(amidships(none, [container])) == reason
 }
@@ -120,7 +121,7 @@ test wording {
   :unknown_lashing("bridge")      => "rods.csv has no lashing called bridge in this bay"
   :lashing_not_for_row("bridge")  => "the lashings column of positions.csv doesn't name bridge for this row"
   :no_limits(84)                  => "limits.csv doesn't have tier 84 of this bay"
-  :bad_weight(84)                 => "the container in tier 84 needs a weight above 0"
+  :bad_weight(84)                 => "the container in tier 84 needs a weight of at least 1,000 kg"
   :bad_height(84)                 => "the container in tier 84 needs a height above 0"
   :bad_centre_of_gravity(84)      => "the container in tier 84 has its centre of gravity outside it"
   :bad_stiffness(84)              => "the container in tier 84 needs a stiffness above 0 at each end"
