@@ -181,3 +181,24 @@ test "a box may weigh just 1,000 kg" {
   expect worst(report, is_twistlock).starts_with("134.4 kN")
   expect worst(report, is_post) == "650.9 kN in tier 82"
 }
+
+fn refusal() -> Text {
+  _ = lashing.read_tables(grants.fake_folder().readable) catch e { return "{e}" }
+  "accepted"
+}
+
+test "a slip in the heading `lashings` doesn't let a row use every lashing" {
+  heading = each("Lashings", "LASHINGS", "lashing")
+  if each(false, true) { add_column("positions.csv", "lashings", _ => "deck") }
+  add_column("positions.csv", heading, _ => "deck")
+  expect refusal() == "positions.csv has a column headed {heading}, which must be spelled lashings"
+}
+
+test "a column headed `lashings` is read, and one with another name is ignored" {
+  add_column("positions.csv", "lashing notes", _ => "deck")
+  report = laden("bridge")
+  expect report.verdict() == :holds and worst(report, is_rod).starts_with("109.6 kN")
+
+  add_column("positions.csv", "lashings", _ => "deck")
+  expect laden("bridge").outcome == not_for_row("bridge")
+}
