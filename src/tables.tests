@@ -323,3 +323,39 @@ test "a row can't name a lashing that its own bay doesn't have" {
   expect refusal()
     == "positions.csv names the lashing {name} for bay 2, row 1, but rods.csv doesn't have it in that bay"
 }
+
+// The bits of `capitals` say which letters are typed as capitals.
+fn in_capitals(name: Str, capitals: u32) -> Text {
+  letters = List.filled_by(name.size, i => {
+    if ((capitals >> i) & 1) == 1 { name[i].upper_ascii() } else { name[i] }
+  })
+
+  letters.into_text() else panic("only ASCII letters were changed")
+}
+
+test "no column is lost to its heading's capitals or a dropped s, however it's padded" (
+  capitals: u32,
+  is_singular: Bool,
+  padding: Padding,
+) {
+  add_column("positions.csv", "lashings", _ => "deck")
+  whole = read()
+  file = each("limits.csv", "positions.csv", "rods.csv")
+  var lines = lines_of(file)
+  var headings = lines[0].split(',').map(heading => "{heading}")
+  at = each(0..headings.size)
+  right = copy headings[at]
+  typed = in_capitals(if is_singular { right.trim_suffix("s") } else { right }, capitals)
+  headings[at] = "{padding.mark}{typed}{padding.mark}"
+  lines[0] = headings.join(",")
+  Fs.files[file] = concat([lines.join("\n")])
+
+  if typed == right { expect read() == whole } else { expect refusal().starts_with(file) }
+}
+
+table Padding | mark: Str {
+  bare        | ""
+  spaces      | "  "
+  tab         | "\t"
+  quotes      | "\""
+}
