@@ -50,7 +50,7 @@ None.
 - Every container is 2.259 m across between its castings, and as long as its position. So two 20 ft boxes under a 40 ft one can't be described.
 - A rod in a tier that has no limits, or whose `lashing` is blank or has only quote marks (") and spaces, is an error in the tables. Any other ditto mark, such as a curly quote, is taken for a name.
 - A lashing that the row may not use is the stack's reason even if a container has a fault too. A bad motion or wind comes before both.
-- The `lashings` column must be headed just so. One headed `Lashings` is ignored like any other, so its rows name none.
+- Spaces and tabs around a heading are dropped before it's compared with `lashings`. A heading such as `Lashings` is only an error in positions.csv.
 - A lashing with a semicolon in its name can't be named for a row.
 - A line break in a cell is an LF or a CR, and is refused in the header too. A quote that's never closed is refused as bad CSV, with the line on which it opens.
 - A table that has lost its last rows, or the last digits of its last cell, can't be told from a whole one, and is accepted.

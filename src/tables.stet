@@ -97,6 +97,7 @@ pub type TableError =
   | not_csv(file: Text, cause: csv.ParseError)
   | line_break(file: Text, line: Int)
   | bad_cell(file: Text, cause: csv.RecordError)
+  | misspelled_heading(file: Text, heading: Text)
   | repeated_limits(bay: Int, tier: Int)
   | repeated_position(bay: Int, row: Int)
   | repeated_rod(bay: Int, lashing: Text, name: Text)
@@ -110,6 +111,8 @@ TableError is Shown {
       :not_csv(file, cause) => "{file}: {cause}"
       :line_break(file, line) => "{file}: a cell has a line break or a ditto mark in it, in the row that begins on line {line}"
       :bad_cell(file, cause) => "{file}: {cause}"
+      :misspelled_heading(file, heading) =>
+        "{file} has a column headed {heading}, which must be spelled lashings"
       :repeated_limits(bay, tier) => "limits.csv has bay {bay}, tier {tier} twice"
       :repeated_position(bay, row) => "positions.csv has bay {bay}, row {row} twice"
       :repeated_rod(bay, lashing, name) => "rods.csv has {name} twice in bay {bay}'s {lashing}"
@@ -136,6 +139,9 @@ fn decode_rows<Row: csv.Csv + Owned>(file: Str, text: Str) -> List<Row> {
   claim terminates
 
   if first_row_with_line_break(text) is some(line) { fail TableError.line_break(file, line) }
+  if file == "positions.csv" and misspelled_lashings(text) is some(heading) {
+    fail TableError.misspelled_heading(file, heading)
+  }
 
   options = csv.RecordOptions { trim_cells: true, allow_missing: ["lashings"] }
   csv.decode<Row>(text, ',', options) catch failure {
@@ -159,6 +165,18 @@ fn first_row_with_line_break(text: Str) -> Int? {
     if not is_read { return none }
     if reader.row.any(cell => cell.has('\n') or cell.has('\r')) { return reader.line }
   }
+}
+
+// The `lashings` column may be left out, so a slip in its heading would lift every row's
+// restriction without a word. A header that isn't CSV is left to `csv.decode`.
+fn misspelled_lashings(text: Str) -> Text? {
+  reader = csv.named_reader(text, ',') catch _ { return none }
+  for name in reader.names {
+    heading = name.trim()
+    if heading != "lashings" and heading.lower_ascii() is "lashing" | "lashings" { return heading }
+  }
+
+  none
 }
 
 // Indexes the rows. A repeated row is refused, since there's no telling which one is meant.

@@ -359,3 +359,21 @@ table Padding | mark: Str {
   tab         | "\t"
   quotes      | "\""
 }
+
+test "a slip in `lashings` is found in the first column, after a byte-order mark or blank lines" {
+  start = each("", "\u{feff}", "\r\n\n")
+  Fs.files["positions.csv"] = concat(["{start} Lashing ,{positions_header}\n"])
+  expect read() fails :misspelled_heading("positions.csv", "Lashing")
+}
+
+test "other headings are ignored, as `Lashings` is in the other two files" {
+  whole = read()
+  (file, heading) = each(
+    ("positions.csv", "lashngs"),
+    ("positions.csv", "lashingss"),
+    ("limits.csv", "Lashings"),
+    ("rods.csv", "Lashings"),
+  )
+  add_column(file, heading, _ => "deck")
+  expect read() == whole
+}
