@@ -201,6 +201,50 @@ test "a neighbour is more than 0 m and at most 3 m away, and no shorter" {
   expect winds(report, :to_port) == kns and winds(report, :to_starboard) == bare
 }
 
+// Solves row 1, with five empties in it and in each of rows 0 and 3.
+fn between_empties(row_1: Position, row_3: Position) -> Report {
+  tables = ship_with([position(0, 0.0), row_1, row_3])
+  lashing.solve(tables, gale, [empties(0), empties(1), empties(3)])[1]
+}
+
+test "a neighbour that's further forward or aft covers nothing" {
+  shifted = Position { ..position(3, 5.0), forward_m: each(38.0, 26.0, 32.1) }
+  report = between_empties(position(1, 2.5), shifted)
+  expect winds(report, :to_port) == bare and winds(report, :to_starboard) == spared
+  expect report.verdict() == :overloaded and uplift(report) == "367.1"
+}
+
+test "a short stack is sheltered until one of its ends sticks out" {
+  (forward_m, kns, lifted) = each(
+    (35.066, spared, "101.3"),
+    (28.934, spared, "100.7"),
+    (35.1, "16.6 16.6 16.6 16.6 16.6", "234.4"),
+  )
+  short = Position { ..position(1, 2.5), forward_m, length_m: 5.853 }
+  report = between_empties(short, position(3, 5.0))
+  expect winds(report, :to_port) == kns and winds(report, :to_starboard) == kns
+  expect report.verdict() == :holds and uplift(report) == lifted
+}
+
+test "an end may stick out by a billionth of a metre, but a neighbour may be no shorter at all" {
+  (row_3, way) = (position(3, 5.0), each(1.0, -1.0))
+  (other, kns) = each(
+    (Position { ..row_3, forward_m: 32.0 + way * 0.9e-9 }, spared),
+    (Position { ..row_3, forward_m: 32.0 + way * 1.1e-9 }, bare),
+    (Position { ..row_3, forward_m: way * F64.max_value() }, bare),
+    (Position { ..row_3, length_m: 11.985 - 1e-10 }, bare),
+  )
+  expect winds(between_empties(position(1, 2.5), other), :to_port) == kns
+}
+
+test "a stack that's clear ahead of the next row still counts as a neighbour" {
+  ahead = Position { ..position(5, 5.0), forward_m: 44.5 }
+  tables = ship_with([position(1, 2.5), position(3, 5.0), ahead])
+  expect winds(lashing.solve(tables, gale, [empties(1), empties(3)])[0], :to_port) == spared
+  expect winds(lashing.solve(tables, gale, [empties(1), empties(3), empties(5)])[0], :to_port)
+    == bare
+}
+
 test "a neighbour covers nothing if its row may not use its lashing, or a rod has no length" {
   tables = ship_with([position(1, 2.5), Position { ..position(3, 5.0), lashings: "deck" }])
   reports = lashing.solve(tables, gale, [empties(1), Stack { ..empties(3), lashing: "bridge" }])
