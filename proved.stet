@@ -1,9 +1,9 @@
 // The harms that must never happen, stated of the package's own calls. This file is only here for
 // its proofs.
-import ./lashing { ContainerReport, Motion, Report, Stack, Tables, solve }
+import ./lashing { ContainerReport, Motion, Report, Side, Stack, Tables, solve }
 import ./src/motion { Attitude, weight_kn }
 import ./src/report { answers, take_wind }
-import ./src/shelter { Shelter, shelters }
+import ./src/shelter { Shelter, has_ends_within, is_sheltered, shelters, span_covers_ends }
 import ./src/tables { Limits }
 import ./src/tipping { Load, Part, has_load_on }
 
@@ -180,6 +180,34 @@ pub proof fn no_box_is_wrongly_spared(ship: Tables, design: Motion, stacks: [Sta
         (design.wind_m_per_s == 0.0 or shelter.is_right(ship, stacks, stacks[i]))
           and take_wind(containers, ship, design, stacks[i], shelter)
       }
+    }
+  }
+}
+
+// If a stack has shelter on one side, neither of its ends is out in the open past a stack there.
+pub proof fn no_open_end_is_spared(
+  ship: Tables,
+  stacks: [Stack],
+  own: Stack,
+  windward: Side,
+  height_m: F64,
+) {
+  require is_sheltered(ship, stacks, own, windward, height_m)
+
+  claim every other in stacks {
+    if other.bay == own.bay
+        and own.position_in_bay(ship, own.row) is some(here)
+        and own.position_in_bay(ship, other.row) is some(there)
+        and match windward {
+          :port => -3.0 <= there.starboard_m - here.starboard_m < 0.0
+          :starboard => 0.0 < there.starboard_m - here.starboard_m <= 3.0
+        } {
+      has_ends_within(here, there)
+    }
+  } by {
+    if own.position_in_bay(ship, own.row) is some(here)
+        and own.position_in_bay(ship, other.row) is some(there) {
+      span_covers_ends(there, here)
     }
   }
 }

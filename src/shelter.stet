@@ -95,7 +95,7 @@ fn sheltered(own: Position, windward: Side, rows: Map<Int, Row>) -> Band {
       every height_m: F64 {
         band.has(height_m) == every key, done in rows {
           if not _rest.has(key) and is_beside(done.position, own, windward) {
-            done.position.length_m >= own.length_m and done.cover.has(height_m)
+            spans(done.position, own) and done.cover.has(height_m)
           }
         }
       }
@@ -136,7 +136,7 @@ pub spec fn is_sheltered(
 ) -> Bool {
   (any other in stacks { are_neighbours(tables, other, own, windward) }) and every other in stacks {
     if are_neighbours(tables, other, own, windward) {
-      is_as_long(tables, other, own) and stands_at(tables, other, height_m)
+      is_alongside(tables, other, own) and stands_at(tables, other, height_m)
     }
   }
 }
@@ -155,10 +155,34 @@ spec fn is_beside(other: Position, own: Position, windward: Side) -> Bool {
   }
 }
 
-spec fn is_as_long(tables: Tables, other: Stack, own: Stack) -> Bool {
+spec fn is_alongside(tables: Tables, other: Stack, own: Stack) -> Bool {
   tables.position(other.bay, other.row) is some(there)
     and tables.position(own.bay, own.row) is some(here)
-    and there.length_m >= here.length_m
+    and spans(there, here)
+}
+
+// It's no shorter, and neither end of `own` sticks out beyond it by over a billionth of a metre.
+spec fn spans(other: Position, own: Position) -> Bool {
+  spare_m = (other.length_m - own.length_m) / 2.0 + 1e-9
+  other.length_m >= own.length_m and -spare_m <= other.forward_m - own.forward_m <= spare_m
+}
+
+// This goes by the ends themselves, and allows a second billionth of a metre for their rounding.
+pub spec fn has_ends_within(own: Position, other: Position) -> Bool {
+  opaque
+
+  if has_usual_sizes(own) and has_usual_sizes(other) {
+    own.forward_m + own.length_m / 2.0 <= other.forward_m + other.length_m / 2.0 + 2e-9
+      and own.forward_m - own.length_m / 2.0 >= other.forward_m - other.length_m / 2.0 - 2e-9
+  }
+}
+
+spec fn has_usual_sizes(position: Position) -> Bool {
+  -1000.0 <= position.forward_m <= 1000.0 and 0.0 <= position.length_m <= 1000.0
+}
+
+pub proof fn span_covers_ends(other: Position, own: Position) {
+  claim if spans(other, own) { has_ends_within(own, other) }
 }
 
 // It isn't refused, and this height is between its base and the top of its top container.
@@ -196,7 +220,7 @@ spec fn Row.merges(self, tables: Tables, stacks: [Stack], bay: Int, row: Int) ->
 spec fn all_cover(rows: Map<Int, Row>, own: Position, windward: Side, height_m: F64) -> Bool {
   (any _, row in rows { is_beside(row.position, own, windward) }) and every _, row in rows {
     if is_beside(row.position, own, windward) {
-      row.position.length_m >= own.length_m and row.cover.has(height_m)
+      spans(row.position, own) and row.cover.has(height_m)
     }
   }
 }

@@ -213,8 +213,17 @@ fn World.is_sheltered(self, leeward: F64, z: F64) -> Bool {
 
   not neighbours.is_empty() and neighbours.all(other => {
     (base, top) = @extent(other)
-    base < z < top and not other.is_refused and other.position.length_m >= @position.length_m
+    base < z < top and not other.is_refused and @is_alongside(other.position)
   })
+}
+
+fn ends(position: Position) -> (F64, F64) {
+  (position.forward_m - position.length_m / 2.0, position.forward_m + position.length_m / 2.0)
+}
+
+fn World.is_alongside(self, other: Position) -> Bool {
+  (aft, fore) = ends(other)
+  [ends(@position).0, ends(@position).1].all(x => aft - 1e-9 <= x <= fore + 1e-9)
 }
 
 // Cuts the box's side wherever another stack begins or ends, and pushes on each exposed strip.
@@ -595,7 +604,19 @@ data OtherPlan { heights: Tiers, fault: Percent }
 
 type OtherPlans = List<OtherPlan> where 1 <= it.size <= 3
 
-data OtherRow { side: Side, gap: Gap, raised: Percent?, kind: Percent, plans: OtherPlans }
+// How a row's length and middle differ from the stack's. Most of these leave it alongside.
+table Fit    | longer_m: F64 | forward_m: F64 {
+  same       | 0.0           | 0.0
+  longer     | 1.5           | 0.0
+  off_centre | 6.1           | 2.0
+  level_aft  | 1.5           | 0.75
+  level_fore | 1.5           | -0.75
+  open_aft   | 1.5           | 0.76
+  open_fore  | 0.0           | -0.01
+  shorter    | -0.01         | 0.0
+}
+
+data OtherRow { side: Side, gap: Gap, fit: Fit, raised: Percent?, bay: Percent, plans: OtherPlans }
 
 type Rows = List<OtherRow> where it.size <= 4
 
@@ -604,16 +625,13 @@ fn World.among(self, rows: [OtherRow]) -> World {
   for i, row in rows {
     position = Position {
       ..@position,
-      bay: if row.kind % 8 == 7 { 2 } else { 1 },
+      bay: if row.bay % 8 == 7 { 2 } else { 1 },
       row: i + 2,
+      forward_m: @position.forward_m + row.fit.forward_m,
       starboard_m: @position.starboard_m + row.side.sign * row.gap.metres,
       above_keel_m: @position.above_keel_m
         + (row.raised.map(share => between(6.0, -3.0, share)) else 0.0),
-      length_m: @position.length_m + match row.kind % 8 {
-        5 => 1.5
-        6 => -0.01
-        else => 0.0
-      },
+      length_m: @position.length_m + row.fit.longer_m,
     }
 
     for plan in row.plans {
