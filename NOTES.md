@@ -14,7 +14,7 @@ None.
 8. In tables that are accepted, no line's row is lost.
 9. A stack is never given forces with a lashing that its row may not use.
 10. Which lashings a row may use decides only whether its stack is solved, and never that stack's forces. A stack that's refused for its lashing shelters no other.
-11. No part of a box is spared the wind unless every neighbour has a box beside it at that height, and there's at least one.
+11. No part of a box is spared the wind unless every neighbour has a box beside it, at that height and along its whole length, and there's at least one.
 12. With no wind, a stack's forces and verdict come from the sea alone, whatever else is in the call.
 13. The order of the stacks changes no answer.
 14. With no play, a stack has just the answer that it had before play could be given.
@@ -26,9 +26,9 @@ None.
 - The wind's speed must be from 0 to 100 m/s, and is 0 if it's left out. Otherwise every stack is unsolved, with `:bad_wind`. A bad roll, pitch or axis comes first.
 - Rolled to starboard, the wind comes from port, and rolled to port, from starboard, even if the roll is 0°. Upright there's none.
 - A box takes 0.0006125 × speed² kN/m² on its position's length times its unsheltered height. That acts straight across the deck, at the centre of the unsheltered area, and each end takes half.
-- A stack's neighbours are those in the same call and bay that are more than 0 m and at most 3 m to windward. A billionth of a metre more is allowed for rounding, so that rows at 1.4 m and 4.4 m are neighbours. Their `forward_m` isn't compared.
+- A stack's neighbours are those in the same call and bay that are more than 0 m and at most 3 m to windward. A billionth of a metre more is allowed for rounding, so that rows at 1.4 m and 4.4 m are neighbours. One that's forward or aft of the stack, even clear of it, is still a neighbour.
 - A stack whose row isn't in the tables is nobody's neighbour.
-- A neighbour covers the heights from its base to the top of its top box. It covers nothing if it's empty, if its position is shorter, or if it's refused for its play, its lashing or its boxes, which includes `:rod_has_no_length`. One that's overloaded, or unsolved with `:overflow` or `:dropped_rod_stretched`, still shelters.
+- A neighbour covers the heights from its base to the top of its top box. It covers nothing if it's empty, if its position is shorter by any amount, if an end of the stack's position sticks out beyond it by over a billionth of a metre, or if it's refused for its play, its lashing or its boxes, which includes `:rod_has_no_length`. One that's overloaded, or unsolved with `:overflow` or `:dropped_rod_stretched`, still shelters.
 - Full roll and full pitch come together, which is harsher than most class rules.
 - A stack's play is one figure for all of its rods, in millimetres along the rod, and is 0 if it's left out.
 - A rod carries nothing until racking has drawn it out by the play, and is reported as slack until then. Beyond that, its tension is its stiffness, divided by its length, times the excess. Play doesn't change its length or slope.

@@ -102,7 +102,7 @@ fn sheltered(own: Position, windward: Side, rows: Map<Int, Row>) -> Band {
     }
 
     if not is_neighbour(row.position, own, windward) { continue }
-    if row.position.length_m < own.length_m { return Band {} }
+    if not runs_whole_length(row.position, own) { return Band {} }
     shared = (shared else row.cover).overlap(row.cover)
   }
 
@@ -113,6 +113,14 @@ fn is_neighbour(other: Position, own: Position, windward: Side) -> Bool {
   claim result == is_beside(other, own, windward)
 
   0.0 < windward.sign * (other.starboard_m - own.starboard_m) <= reach_m
+}
+
+// Ends that are level may be a little apart once they're rounded.
+fn runs_whole_length(other: Position, own: Position) -> Bool {
+  claim result == spans(other, own)
+
+  other.length_m >= own.length_m
+    and (other.forward_m - own.forward_m).abs() <= (other.length_m - own.length_m) / 2.0 + 1e-9
 }
 
 // The definitions below are for claims. They give the rule again, stack by stack.
