@@ -32,7 +32,7 @@ fn positions_csv() -> Text {
   var text = "bay,row,bottom_tier,forward_m,starboard_m,above_keel_m,length_m\n"
   for bay in 0..bays {
     for row in 0..rows {
-      text.add("{bay},{row},0,{3 * bay - 150},{2 * row - 23},30,11.985\n")
+      text.add("{bay},{row},0,{3 * bay - 150},{2.5 * F64(row) - 28.75},30,11.985\n")
     }
   }
 

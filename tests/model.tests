@@ -120,8 +120,8 @@ fn limits(tier: Int) -> Limits {
 }
 
 fn World.tables(self) -> Tables {
-  var positions = [@position] + @others.map(other => other.position)
-  positions.dedup()
+  var positions: List<Position> = [@position]
+  for other in @others { positions.push_unique(other.position) }
   tiers = [1, 2].flat_map(bay => List.filled_by(8, tier => Limits { ..limits(tier), bay }))
   Tables.of(tiers, positions, @rods)
 }
@@ -592,6 +592,7 @@ fn World.in_wind(self, speed: Percent) -> World {
 // Most of these are within reach, and most plans are sound, so that there's often some shelter.
 table Gap    | metres: F64 {
   usual      | 2.5
+  closest    | 2.259
   narrow     | 0.4
   widest     | 3.0
   too_wide   | 3.01
@@ -620,10 +621,18 @@ data OtherRow { side: Side, gap: Gap, fit: Fit, raised: Percent?, bay: Percent, 
 
 type Rows = List<OtherRow> where it.size <= 4
 
+fn overlap(a: Position, b: Position) -> Bool {
+  a.bay == b.bay
+    and ((a.starboard_m - b.starboard_m).abs() * 1000.0).round() < 2259.0
+    and max(ends(a).0, ends(b).0) < min(ends(a).1, ends(b).1)
+}
+
+// A row that would overlap the stack's is moved ahead of all the others. One that would overlap
+// another row gives its plans to that row.
 fn World.among(self, rows: [OtherRow]) -> World {
   var others = List<Other>()
   for i, row in rows {
-    position = Position {
+    var position = Position {
       ..@position,
       bay: if row.bay % 8 == 7 { 2 } else { 1 },
       row: i + 2,
@@ -632,6 +641,11 @@ fn World.among(self, rows: [OtherRow]) -> World {
       above_keel_m: @position.above_keel_m
         + (row.raised.map(share => between(6.0, -3.0, share)) else 0.0),
       length_m: @position.length_m + row.fit.longer_m,
+    }
+
+    if overlap(position, @position) { position.forward_m += 25.0 * F64(i + 1) }
+    if others.first_where(other => overlap(other.position, position)) is some(other) {
+      position = other.position
     }
 
     for plan in row.plans {
@@ -656,6 +670,15 @@ fn World.among(self, rows: [OtherRow]) -> World {
   World { ..self, others }
 }
 
+// Rows that are drawn freely seldom all give shelter, so tests try them like this too.
+fn abreast(rows: [OtherRow]) -> List<OtherRow> {
+  rows.map(row => OtherRow {
+    ..row,
+    fit: :same,
+    gap: if row.gap is :narrow { :usual } else { row.gap },
+  })
+}
+
 // With the axes high, the roll may throw a stack into the wind.
 test "in wind, the forces agree with the model, and they balance" (
   sea: SeaPlan,
@@ -664,7 +687,8 @@ test "in wind, the forces agree with the model, and they balance" (
   speed: Percent,
   rows: Rows,
 ) {
-  case = world(sea, boxes, rods, each(25.0, 60.0)).in_wind(speed).among(rows)
+  case =
+    world(sea, boxes, rods, each(25.0, 60.0)).in_wind(speed).among(each(copy rows, abreast(rows)))
   if case.is_thrown_both_ways() and case.outcome() is :unsolved(:dropped_rod_stretched(_)) {
     return
   }
@@ -680,7 +704,7 @@ test "the order of the stacks changes no answer" (
   rows: Rows,
   seed: u64,
 ) {
-  case = world(sea, boxes, []).in_wind(60).among(rows)
+  case = world(sea, boxes, []).in_wind(60).among(each(copy rows, abreast(rows)))
   (stacks, reports) = (case.stacks(), case.reports())
   var order = List.filled_by(stacks.size, i => i), rng = random.new(seed)
   rng.shuffle(edit order)
@@ -748,6 +772,6 @@ test "one stack's play changes no other stack's answer" (
   rows: Rows,
   play: Percent,
 ) {
-  case = world(sea, boxes, rods).in_wind(60).among(rows)
+  case = world(sea, boxes, rods).in_wind(60).among(each(copy rows, abreast(rows)))
   expect case.loosened(play).reports()[1..] == case.reports()[1..]
 }

@@ -188,10 +188,18 @@ test "the wind passes under and over a flat, and acts between the two strips" {
   expect worst(boxes(report), part => part == :corner_post(:aft_port)) == "18.9"
 }
 
-test "a neighbour is more than 0 m and at most 3 m away, and no shorter" {
+// Row 9 is clear ahead of the others, so it takes the shelter away just if it's a neighbour.
+test "a neighbour is more than 0 m away, and needn't be abreast" {
+  (starboard_m, kns) = each((1.4, spared), (1.401, bare))
+  ahead = Position { ..position(9, starboard_m), forward_m: 44.5 }
+  tables = ship_with([position(1, 1.4), position(3, 3.9), ahead])
+  report = lashing.solve(tables, gale, [empties(1), empties(3), empties(9)])[0]
+  expect winds(report, :to_port) == kns and winds(report, :to_starboard) == bare
+}
+
+test "a neighbour is at most 3 m away, and no shorter" {
   (other, kns) = each(
-    (position(9, 1.4), bare),
-    (position(9, 1.401), spared),
+    (position(9, 3.659), spared),
     (position(9, 4.4), spared),  // The difference is rounded to more than 3.
     (position(9, 4.401), bare),
     (Position { ..position(9, 3.9), length_m: 11.984 }, bare),
