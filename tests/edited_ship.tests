@@ -202,3 +202,30 @@ test "a column headed `lashings` is read, and one with another name is ignored" 
   add_column("positions.csv", "lashings", _ => "deck")
   expect laden("bridge").outcome == not_for_row("bridge")
 }
+
+fn retype(file: Str, text: Str, typed: Str) {
+  Fs.files[file] = concat([lines_of(file).join("\n").replace(text, typed)])
+}
+
+fn overlap_of(row: Int, other_row: Int) -> Text {
+  "positions.csv has bay 22's rows {row} and {other_row} overlapping"
+}
+
+test "a row that's typed on top of others can't shelter behind them" {
+  (starboard_m, message) =
+    each(("0.5", overlap_of(0, 3)), ("4.75", overlap_of(1, 3)), ("4.76", "accepted"))
+  retype("positions.csv", "22,03,82,32.0,5.0,", "22,03,82,32.0,{starboard_m},")
+  expect refusal() == message
+}
+
+test "a row may stand clear ahead of another, or on top of one in another bay" {
+  line = each("22,05,82,44.5,2.5,22.0,11.985", "23,05,82,32.0,2.5,22.0,11.985")
+  grants.fake_folder().append("positions.csv", line)
+  report = laden("deck")
+  expect report.verdict() == :holds and worst(report, is_twistlock) == "229.1 kN in tier 82"
+}
+
+test "rows that share some of their length overlap, at any heights" {
+  grants.fake_folder().append("positions.csv", "22,05,82,43.5,2.5,{each("22.0", "60.0")},11.985")
+  expect refusal() == overlap_of(1, 5)
+}

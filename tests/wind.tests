@@ -253,6 +253,12 @@ test "a stack that's clear ahead of the next row still counts as a neighbour" {
     == bare
 }
 
+test "an outboard row that's just clear of the next one is exposed" {
+  tables = ship_with([position(0, 0.0), position(1, 2.5), position(3, 4.76)])
+  report = lashing.solve(tables, gale, [empties(0), empties(1), empties(3)])[2]
+  expect report.verdict() == :overloaded and uplift(report) == "367.4"
+}
+
 test "a neighbour covers nothing if its row may not use its lashing, or a rod has no length" {
   tables = ship_with([position(1, 2.5), Position { ..position(3, 5.0), lashings: "deck" }])
   reports = lashing.solve(tables, gale, [empties(1), Stack { ..empties(3), lashing: "bridge" }])
