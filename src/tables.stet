@@ -76,6 +76,18 @@ pub type Tables {
   claim every key, position in @positions { key == (position.bay, position.row) }
   claim every key, rods in @lashings { is_lashing(rods, key.0, key.1) }
   claim are_stepped(@stepped_bays, @positions)
+  claim every key, own in @positions {
+    every other_key, other in @positions { key == other_key or not share_deck(own, other) }
+  }
+
+// They're in one bay, closer than a container's width, and share some of their length. Rows that
+// just touch may be rounded into each other, so a billionth of a metre is allowed each way.
+spec fn share_deck(a: Position, b: Position) -> Bool {
+  reach_m = a.length_m / 2.0 + b.length_m / 2.0 - 1e-9
+  a.bay == b.bay
+    and -2.258_999_999 < a.starboard_m - b.starboard_m < 2.258_999_999
+    and -reach_m < a.forward_m - b.forward_m < reach_m
+}
 
 spec fn are_stepped(bays: Set<Int>, positions: Map<(Int, Int), Position>) -> Bool {
   every _, own in positions {

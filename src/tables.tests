@@ -377,3 +377,67 @@ test "other headings are ignored, as `Lashings` is in the other two files" {
   add_column(file, heading, _ => "deck")
   expect read() == whole
 }
+
+// These are in whole millimetres, so that a test can tell exactly what touches and what overlaps.
+type Steps = Int where 0 <= it <= 4
+type Nudge = Int where -1 <= it <= 1
+
+data Place {
+  in_bay_2: Bool,
+  across: Steps,
+  along: Steps,
+  is_short: Bool,
+  nudges: [Nudge; 2],
+  up: u8,
+}
+
+type Places = List<Place> where it.size <= 6
+
+fn Place.starboard_mm(self) -> Int { 2_259 * (@across - 2) + 300 + @nudges[0] }
+
+fn Place.aft_mm(self) -> Int { 5_992 * @along + 26_007 + @nudges[1] }
+
+fn Place.fore_mm(self) -> Int {
+  @aft_mm() + if @is_short { 5_992 } else { 11_984 }
+}
+
+fn Place.position(self, row: Int) -> Position {
+  Position {
+    bay: if @in_bay_2 { 2 } else { 22 },
+    row,
+    bottom_tier: 82,
+    forward_m: F64(@aft_mm() + @fore_mm()) / 2000.0,
+    starboard_m: F64(@starboard_mm()) / 1000.0,
+    above_keel_m: F64(@up),
+    length_m: F64(@fore_mm() - @aft_mm()) / 1000.0,
+  }
+}
+
+fn Place.overlaps(self, other: Place) -> Bool {
+  @in_bay_2 == other.in_bay_2
+    and (@starboard_mm() - other.starboard_mm()).abs() < 2_259
+    and max(@aft_mm(), other.aft_mm()) < min(@fore_mm(), other.fore_mm())
+}
+
+test "tables are refused just if two rows overlap, and the error names such a pair" (
+  places: Places,
+) {
+  positions = List.filled_by(places.size, row => places[row].position(row))
+  var faults = List<Text>()
+  for row, place in places {
+    for earlier in 0..row {
+      if place.overlaps(places[earlier]) {
+        faults.push(
+          "positions.csv has bay {positions[row].bay}'s rows {earlier} and {row} overlapping"
+        )
+      }
+    }
+  }
+
+  _ = Tables.of([], positions, []) catch fault {
+    expect faults.has("{fault}")
+    return
+  }
+
+  expect faults.is_empty()
+}
