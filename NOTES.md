@@ -20,6 +20,7 @@ None.
 14. With no play, a stack has just the answer that it had before play could be given.
 15. One stack's play, if it's in range, changes no other stack's answer.
 16. No stack with a box under 1,000 kg is given forces, or shelters another.
+17. In tables that are accepted, no two rows of one bay overlap.
 
 ## Other rules
 - Heave is left out.
@@ -48,6 +49,7 @@ None.
 - A motion needs angles of 0 to 90 degrees and periods above 0, even for an angle of 0. Otherwise every stack is unsolved.
 - Stacks don't lean on each other, and two plans for one position don't affect each other.
 - Every container is 2.259 m across between its castings, and as long as its position. So two 20 ft boxes under a 40 ft one can't be described.
+- Two rows that are just 2.259 m apart, or whose ends just meet, don't overlap. A billionth of a metre is allowed for rounding, across the deck and along it.
 - A rod in a tier that has no limits, or whose `lashing` is blank or has only quote marks (") and spaces, is an error in the tables. Any other ditto mark, such as a curly quote, is taken for a name.
 - A lashing that the row may not use is the stack's reason even if a container has a fault too. A bad motion or wind comes before both.
 - Spaces and tabs around a heading are dropped before it's compared with `lashings`. A heading such as `Lashings` is only an error in positions.csv.

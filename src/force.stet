@@ -1,4 +1,4 @@
-// Forces in the ship's own axes, and the names of a container's corners.
+// Forces in the ship's own axes, and the names and spacing of a container's corners.
 
 // A force in kN, or an acceleration in m/s², which is the force in kN on one tonne.
 pub data Force { forward: F64 = 0.0, starboard: F64 = 0.0, up: F64 = 0.0 }
@@ -7,6 +7,9 @@ pub Force is vector
 pub fn Force.is_finite(self) -> Bool {
   @forward.is_finite() and @starboard.is_finite() and @up.is_finite()
 }
+
+// The distance across an ISO container, between the centres of its corner castings.
+pub const width_m = 2.259
 
 // The sign says which way each end or side lies from the middle of the container.
 pub table End | sign: F64 {

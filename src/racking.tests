@@ -1,6 +1,6 @@
-import ./force { Corner }
+import ./force { Corner, width_m }
 import ./samples { amidships, box, ship }
-import ./stack { Stack, width_m }
+import ./stack { Stack }
 import ./tables { Rod }
 
 // Returns a 5 m rod from the top of a tier, whose anchor is 3 m across and 4 m down. Its stiffness

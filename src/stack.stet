@@ -1,10 +1,7 @@
 // A stack as the loading program gives it, and the same stack set up from the ship's tables.
-import ./force { End }
+import ./force { End, width_m }
 import ./motion { Point }
 import ./tables { Limits, Position, Rod, Tables }
-
-// The distance across an ISO container, between the centres of its corner castings.
-pub const width_m = 2.259
 
 // No container is lighter, so a smaller weight is missing, or is in tonnes.
 const least_weight_kg = 1_000

@@ -2,7 +2,7 @@
 import csv
 import grants
 import io
-import ./force { Corner }
+import ./force { Corner, width_m }
 
 pub type Finite = F64 where it.is_finite(), "must be a finite number"
 pub type Positive = F64 where it > 0.0 and it.is_finite(), "must be above 0"
@@ -85,8 +85,10 @@ pub type Tables {
 spec fn share_deck(a: Position, b: Position) -> Bool {
   reach_m = a.length_m / 2.0 + b.length_m / 2.0 - 1e-9
   a.bay == b.bay
-    and -2.258_999_999 < a.starboard_m - b.starboard_m < 2.258_999_999
-    and -reach_m < a.forward_m - b.forward_m < reach_m
+    and a.starboard_m - b.starboard_m < 2.258_999_999
+    and b.starboard_m - a.starboard_m < 2.258_999_999
+    and a.forward_m - b.forward_m < reach_m
+    and b.forward_m - a.forward_m < reach_m
 }
 
 spec fn are_stepped(bays: Set<Int>, positions: Map<(Int, Int), Position>) -> Bool {
@@ -112,6 +114,7 @@ pub type TableError =
   | misspelled_heading(file: Text, heading: Text)
   | repeated_limits(bay: Int, tier: Int)
   | repeated_position(bay: Int, row: Int)
+  | overlapping_rows(bay: Int, row: Int, other_row: Int)
   | repeated_rod(bay: Int, lashing: Text, name: Text)
   | rod_without_limits(bay: Int, tier: Int)
   | lashing_without_rods(bay: Int, row: Int, name: Text)
@@ -127,6 +130,8 @@ TableError is Shown {
         "{file} has a column headed {heading}, which must be spelled lashings"
       :repeated_limits(bay, tier) => "limits.csv has bay {bay}, tier {tier} twice"
       :repeated_position(bay, row) => "positions.csv has bay {bay}, row {row} twice"
+      :overlapping_rows(bay, row, other_row) =>
+        "positions.csv has bay {bay}'s rows {row} and {other_row} overlapping"
       :repeated_rod(bay, lashing, name) => "rods.csv has {name} twice in bay {bay}'s {lashing}"
       :rod_without_limits(bay, tier) => "rods.csv uses bay {bay}, tier {tier}, which has no limits"
       :lashing_without_rods(bay, row, name) => "positions.csv names the lashing {name} for bay {bay}, row {row}, but rods.csv doesn't have it in that bay"
@@ -216,6 +221,7 @@ pub fn Tables.of(limits: [Limits], positions: [Position], rods: [Rod]) -> Tables
   claim if fails {
     repeats_tier(limits)
       or repeats_position(positions)
+      or has_overlap(positions)
       or repeats_rod(rods)
       or names_missing_lashing(positions, rods)
       or any rod in rods {
@@ -224,6 +230,7 @@ pub fn Tables.of(limits: [Limits], positions: [Position], rods: [Rod]) -> Tables
   }
 
   claim if succeeds { not names_missing_lashing(positions, rods) }
+  claim if succeeds { not has_overlap(positions) }
 
   // No row is made up, or borrowed from a neighbour.
   claim if succeeds {
@@ -243,6 +250,7 @@ pub fn Tables.of(limits: [Limits], positions: [Position], rods: [Rod]) -> Tables
 
   by_tier = index_limits(limits)
   by_row = index_positions(positions)
+  check_rows_apart(positions)
   lashings = index_rods(rods, by_tier)
   check_named_lashings(positions, lashings)
   prove every key, found in lashings {
@@ -267,6 +275,12 @@ spec fn repeats_tier(rows: [Limits]) -> Bool {
 spec fn repeats_position(rows: [Position]) -> Bool {
   any i, each in rows {
     any j in 0..i { rows[j].bay == each.bay and rows[j].row == each.row }
+  }
+}
+
+spec fn has_overlap(rows: [Position]) -> Bool {
+  any i, each in rows {
+    any j in 0..i { share_deck(rows[j], each) or share_deck(each, rows[j]) }
   }
 }
 
@@ -326,6 +340,42 @@ fn index_positions(rows: [Position]) -> Map<(Int, Int), Position> fails TableErr
 
   index
 }
+
+// Two stacks can't stand in one place, so a figure is wrong, and may give a stack false shelter.
+fn check_rows_apart(positions: [Position]) fails TableError {
+  claim fails == has_overlap(positions)
+
+  var bays = Map<Int, List<Position>>()
+  for at, position in positions {
+    invariant not has_overlap(positions[..at])
+    invariant every _, found in bays {
+      every each in found { has_row(positions[..at], each) }
+    }
+
+    invariant every each in positions[..at] {
+      bays.get(each.bay) is some(found) and has_row(found, each)
+    }
+
+    edit earlier = bays.get_or_insert(position.bay, [])
+    if earlier.first_where(other => other.overlaps(position)) is some(other) {
+      fail :overlapping_rows(position.bay, other.row, position.row)
+    }
+
+    earlier.push(position)
+  }
+}
+
+// Rows that just touch may be a little closer once they're rounded.
+fn Position.overlaps(self, other: Position) -> Bool {
+  claim result == share_deck(self, other) and result == share_deck(other, self)
+
+  @bay == other.bay
+    and distance(@starboard_m, other.starboard_m) < width_m - 1e-9
+    and distance(@forward_m, other.forward_m) < @length_m / 2.0 + other.length_m / 2.0 - 1e-9
+}
+
+// Unlike with `abs`, the prover can see that the order doesn't matter.
+fn distance(a: F64, b: F64) -> F64 { max(a - b, b - a) }
 
 fn index_rods(rods: [Rod], limits: Map<(Int, Int), Limits>) -> Map<(Int, Text), List<Rod>>
     fails TableError {

@@ -441,3 +441,10 @@ test "tables are refused just if two rows overlap, and the error names such a pa
 
   expect faults.is_empty()
 }
+
+test "rows that just touch aren't refused for their rounding" {
+  expect 4.459 - 2.2 < 2.259 and 42.285 - 30.3 < 11.985
+  append("positions.csv", "30,1,82,30.3,2.2,22,11.985")
+  append("positions.csv", each("30,3,82,30.3,4.459,22,11.985", "30,3,82,42.285,2.2,22,11.985"))
+  expect refusal() == "accepted"
+}

@@ -1,9 +1,9 @@
 // Carries the forces down a stack from its top, once the rods' tensions are known.
-import ./force { Corner, End, Force, Side }
+import ./force { Corner, End, Force, Side, width_m }
 import ./motion { Attitude, Motion, weight_kn }
 import ./racking { Loading, Tension }
 import ./shelter { Shelter }
-import ./stack { Column, FittedRod, Level, Reason, width_m }
+import ./stack { Column, FittedRod, Level, Reason }
 import ./tables { Casting }
 import ./wind { Wind, is_wind_on }
 
