@@ -229,3 +229,19 @@ test "rows that share some of their length overlap, at any heights" {
   grants.fake_folder().append("positions.csv", "22,05,82,43.5,2.5,{each("22.0", "60.0")},11.985")
   expect refusal() == overlap_of(1, 5)
 }
+
+test "a rod isn't lost because its lashing is typed with a capital" {
+  retype("rods.csv", "22,deck,fore port upper", "22,Deck,fore port upper")
+  expect refusal()
+    == "rods.csv has both deck and Deck in bay 22, which differ only in their capitals"
+}
+
+test "another bay may have other capitals, and a stack must spell its own bay's lashing exactly" {
+  retype("rods.csv", "02,deck,", "02,Deck,")
+  report = laden("deck")
+  expect report.verdict() == :holds and worst(report, is_twistlock) == "229.1 kN in tier 82"
+
+  expect checks_on(solve(2, 1, "Deck", boxes(2, 20_000)), is_rod).size == 8
+  expect solve(2, 1, "deck", []).outcome == :unsolved(:unknown_lashing("deck"))
+  expect laden("Deck").outcome == :unsolved(:unknown_lashing("Deck"))
+}
