@@ -75,6 +75,9 @@ pub type Tables {
   claim every key, row in @limits { key == (row.bay, row.tier) }
   claim every key, position in @positions { key == (position.bay, position.row) }
   claim every key, rods in @lashings { is_lashing(rods, key.0, key.1) }
+  claim every key, _ in @lashings {
+    every other, _ in @lashings { key.0 != other.0 or not differ_in_capitals(key.1, other.1) }
+  }
   claim are_stepped(@stepped_bays, @positions)
   claim every key, own in @positions {
     every other_key, other in @positions { key == other_key or not share_deck(own, other) }
@@ -90,6 +93,8 @@ spec fn share_deck(a: Position, b: Position) -> Bool {
     and a.forward_m - b.forward_m < reach_m
     and b.forward_m - a.forward_m < reach_m
 }
+
+spec fn differ_in_capitals(a: Str, b: Str) -> Bool { a != b and a.lower_ascii() == b.lower_ascii() }
 
 spec fn are_stepped(bays: Set<Int>, positions: Map<(Int, Int), Position>) -> Bool {
   every _, own in positions {

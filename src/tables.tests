@@ -448,3 +448,56 @@ test "rows that just touch aren't refused for their rounding" {
   append("positions.csv", each("30,3,82,30.3,4.459,22,11.985", "30,3,82,42.285,2.2,22,11.985"))
   expect refusal() == "accepted"
 }
+
+// No two of these differ only in the case of the letters A to Z, though some look as if they might.
+const lashing_names: List<Text> = ["deck", "decks", "az", "pont é", "pont É", "a[", "a\{"]
+
+data Spelling { in_bay_2: Bool, name: u8, capitals: u32 }
+
+fn Spelling.word(self) -> Str { lashing_names[Int(@name) % lashing_names.size] }
+
+fn Spelling.rod(self, name: Text) -> Rod {
+  Rod {
+    bay: if @in_bay_2 { 2 } else { 22 },
+    lashing: in_capitals(@word(), @capitals),
+    name,
+    tier: 82,
+    casting: :top,
+    corner: :aft_port,
+    anchor_starboard_m: 1.2,
+    anchor_up_m: 0.0,
+    stiffness_kn: 68_000.0,
+  }
+}
+
+test "a lashing has all of its rods, whatever their capitals, or the error names two spellings" (
+  spellings: List<Spelling>,
+) {
+  demo = read()
+  limits = [2, 22].filter_map(bay => demo.limits_for(bay, 82))
+  rods = List.filled_by(spellings.size, i => spellings[i].rod("{i}"))
+  var faults = List<Text>()
+  for i, rod in rods {
+    for j, earlier in rods[..i] {
+      is_meant_alike = earlier.bay == rod.bay and spellings[j].word() == spellings[i].word()
+      if is_meant_alike and earlier.lashing != rod.lashing {
+        names = "{earlier.lashing} and {rod.lashing}"
+        faults.push(
+          "rods.csv has both {names} in bay {rod.bay}, which differ only in their capitals"
+        )
+      }
+    }
+  }
+
+  tables = Tables.of(limits, [], rods) catch fault {
+    expect faults.has("{fault}")
+    return
+  }
+
+  for i, rod in rods {
+    meant = spellings.count(
+      each => each.in_bay_2 == spellings[i].in_bay_2 and each.word() == spellings[i].word()
+    )
+    expect tables.rods(rod.bay, rod.lashing)?.size == meant
+  }
+}
