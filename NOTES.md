@@ -20,7 +20,7 @@ None.
 14. With no play, a stack has just the answer that it had before play could be given.
 15. One stack's play, if it's in range, changes no other stack's answer.
 16. No stack with a box under 1,000 kg is given forces, or shelters another.
-17. In tables that are accepted, no two rows of one bay overlap.
+17. In tables that are accepted, no two rows of one bay overlap, and no two of its lashings differ only in the case of the letters A to Z.
 
 ## Other rules
 - Heave is left out.

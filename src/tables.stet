@@ -121,6 +121,7 @@ pub type TableError =
   | repeated_position(bay: Int, row: Int)
   | overlapping_rows(bay: Int, row: Int, other_row: Int)
   | repeated_rod(bay: Int, lashing: Text, name: Text)
+  | lashing_spelled_twice(bay: Int, name: Text, other_name: Text)
   | rod_without_limits(bay: Int, tier: Int)
   | lashing_without_rods(bay: Int, row: Int, name: Text)
 
@@ -138,6 +139,7 @@ TableError is Shown {
       :overlapping_rows(bay, row, other_row) =>
         "positions.csv has bay {bay}'s rows {row} and {other_row} overlapping"
       :repeated_rod(bay, lashing, name) => "rods.csv has {name} twice in bay {bay}'s {lashing}"
+      :lashing_spelled_twice(bay, name, other_name) => "rods.csv has both {name} and {other_name} in bay {bay}, which differ only in their capitals"
       :rod_without_limits(bay, tier) => "rods.csv uses bay {bay}, tier {tier}, which has no limits"
       :lashing_without_rods(bay, row, name) => "positions.csv names the lashing {name} for bay {bay}, row {row}, but rods.csv doesn't have it in that bay"
     }
@@ -228,6 +230,7 @@ pub fn Tables.of(limits: [Limits], positions: [Position], rods: [Rod]) -> Tables
       or repeats_position(positions)
       or has_overlap(positions)
       or repeats_rod(rods)
+      or spells_lashing_twice(rods)
       or names_missing_lashing(positions, rods)
       or any rod in rods {
         not limits.any(row => row.bay == rod.bay and row.tier == rod.tier)
@@ -236,6 +239,7 @@ pub fn Tables.of(limits: [Limits], positions: [Position], rods: [Rod]) -> Tables
 
   claim if succeeds { not names_missing_lashing(positions, rods) }
   claim if succeeds { not has_overlap(positions) }
+  claim if succeeds { not spells_lashing_twice(rods) }
 
   // No row is made up, or borrowed from a neighbour.
   claim if succeeds {
@@ -257,6 +261,7 @@ pub fn Tables.of(limits: [Limits], positions: [Position], rods: [Rod]) -> Tables
   by_row = index_positions(positions)
   check_rows_apart(positions)
   lashings = index_rods(rods, by_tier)
+  check_spellings(rods)
   check_named_lashings(positions, lashings)
   prove every key, found in lashings {
     any rod in rods { rod.bay == key.0 and rod.lashing == key.1 }
@@ -293,6 +298,14 @@ spec fn repeats_rod(rods: [Rod]) -> Bool {
   any i, rod in rods {
     any j in 0..i {
       rods[j].bay == rod.bay and rods[j].lashing == rod.lashing and rods[j].name == rod.name
+    }
+  }
+}
+
+spec fn spells_lashing_twice(rods: [Rod]) -> Bool {
+  any rod in rods {
+    any other in rods {
+      other.bay == rod.bay and differ_in_capitals(other.lashing, rod.lashing)
     }
   }
 }
@@ -425,6 +438,26 @@ fn index_rods(rods: [Rod], limits: Map<(Int, Int), Limits>) -> Map<(Int, Text), 
   }
 
   index
+}
+
+// A rod whose lashing is typed `Deck` would be left off the stacks that use `deck`.
+fn check_spellings(rods: [Rod]) fails TableError {
+  claim fails == spells_lashing_twice(rods)
+
+  var spellings = Map<(Int, Text), Text>()
+  for at, rod in rods {
+    invariant every each in rods[..at] {
+      spellings.get((each.bay, each.lashing.lower_ascii())) == each.lashing
+    }
+
+    invariant every key, name in spellings {
+      key.1 == name.lower_ascii()
+        and any each in rods { each.bay == key.0 and each.lashing == name }
+    }
+
+    first = spellings.get_or_insert((rod.bay, rod.lashing.lower_ascii()), rod.lashing)
+    if first != rod.lashing { fail :lashing_spelled_twice(rod.bay, first, rod.lashing) }
+  }
 }
 
 fn check_named_lashings(positions: [Position], lashings: Map<(Int, Text), List<Rod>>)

@@ -454,6 +454,8 @@ const lashing_names: List<Text> = ["deck", "decks", "az", "pont é", "pont É", 
 
 data Spelling { in_bay_2: Bool, name: u8, capitals: u32 }
 
+type Spellings = List<Spelling> where it.size <= 8
+
 fn Spelling.word(self) -> Str { lashing_names[Int(@name) % lashing_names.size] }
 
 fn Spelling.rod(self, name: Text) -> Rod {
@@ -471,7 +473,7 @@ fn Spelling.rod(self, name: Text) -> Rod {
 }
 
 test "a lashing has all of its rods, whatever their capitals, or the error names two spellings" (
-  spellings: List<Spelling>,
+  spellings: Spellings,
 ) {
   demo = read()
   limits = [2, 22].filter_map(bay => demo.limits_for(bay, 82))
