@@ -48,9 +48,9 @@ test "a rod anchored at its own casting is refused, even if the heights don't ad
 
   expect 2.6 + 2.7 != 5.3
   stack = amidships("stub", [box(82), Container { ..box(84), height_m: 2.7 }])
-  expect refusal(stack, ship([stub])) == :rod_has_no_length("short")
-  expect refusal(Stack { ..stack, play_mm: -1.0 }, ship([stub])) == :rod_has_no_length("short")
-  expect refusal(stack, ship([Rod { ..stub, anchor_up_m: 5.299 }])) is none
+  expect reason_for(stack, ship([stub])) == :rod_has_no_length("short")
+  expect reason_for(Stack { ..stack, play_mm: -1.0 }, ship([stub])) == :rod_has_no_length("short")
+  expect reason_for(stack, ship([Rod { ..stub, anchor_up_m: 5.299 }])) is none
 }
 
 test "a rod is only fitted if its tier has a container" {
@@ -59,12 +59,12 @@ test "a rod is only fitted if its tier has a container" {
   expect Column.of(ship(), stack).rods.size == rods
 }
 
-fn refusal(stack: Stack, tables: Tables = ship()) -> Reason? {
+fn reason_for(stack: Stack, tables: Tables = ship()) -> Reason? {
   _ = Column.of(tables, stack) catch reason { return reason }
   none
 }
 
-test refusal {
+test reason_for {
   Stack { ..amidships(none, [box(82)]), row: 9 }     => :unknown_position
   Stack { ..amidships("bridge", [box(82)]), bay: 2 } => :unknown_lashing("bridge")
   amidships(none, [box(82), box(83)])                => :no_limits(83)
@@ -85,7 +85,7 @@ test "a container with an impossible number is refused" {
     (Container { ..box(82), door_end_kn_per_m: bad }, Reason.bad_stiffness(82)),
     (Container { ..box(82), closed_end_kn_per_m: bad }, Reason.bad_stiffness(82)),
   )
-  expect refusal(amidships(none, [container])) == reason
+  expect reason_for(amidships(none, [container])) == reason
 }
 
 test "a container is accepted up to the very edge of each range, and no further" {
@@ -100,7 +100,7 @@ test "a container is accepted up to the very edge of each range, and no further"
     (Container { ..box(82), weight_kg: 1_000, height_m: 1e-9 }, none),
     (box(82, 999), :bad_weight(82)),
   )
-  expect refusal(amidships(none, [container])) == reason
+  expect reason_for(amidships(none, [container])) == reason
 }
 
 test "a stack on a pedestal starts at its own bottom tier" {
@@ -108,8 +108,8 @@ test "a stack on a pedestal starts at its own bottom tier" {
   limits = [82, 84].filter_map(tier => demo.limits_for(22, tier))
   centreline = demo.position(22, 0) else panic("the demo has it")
   tables = Tables.of(limits, [Position { ..centreline, bottom_tier: 84 }], [])
-  expect refusal(amidships(none, [box(84)]), tables) is none
-  expect refusal(amidships(none, [box(82), box(84)]), tables) == :below_base(82)
+  expect reason_for(amidships(none, [box(84)]), tables) is none
+  expect reason_for(amidships(none, [box(82), box(84)]), tables) == :below_base(82)
 }
 
 fn wording(reason: Reason) -> Text { "{reason}" }

@@ -1,4 +1,4 @@
-import system { FakeDisk }
+import ./ship_files { add_column, append, demo_disk, lines_of, read, refusal }
 
 const limits_header =
   "bay,tier,rod_kn,twistlock_kn,corner_post_kn,end_racking_kn,side_racking_kn,weight_kg"
@@ -8,24 +8,7 @@ const positions_header = "bay,row,bottom_tier,forward_m,starboard_m,above_keel_m
 const rods_header =
   "bay,lashing,name,tier,casting,corner,anchor_starboard_m,anchor_up_m,stiffness_kn"
 
-fn demo_disk() -> FakeDisk {
-  var disk = FakeDisk.new()
-  for (name, bytes) in demo_files { disk.files[name] = bytes }
-  disk
-}
-
-const demo_files = embed "../demo/ship/"
-
 with Fs, Disk, FileInfo, FileControl = demo_disk()
-
-fn read() -> Tables { read_tables(grants.fake_folder().readable) }
-
-fn append(file: Str, line: Str) { grants.fake_folder().append(file, "{line}\n") }
-
-fn refusal() -> Text {
-  _ = read() catch e { return "{e}" }
-  "accepted"
-}
 
 test "each row is found by its own bay, and its tier, row or lashing" {
   tables = read()
@@ -211,20 +194,6 @@ test "no cell that says where a row belongs, or what it holds, may be blank" {
   } else {
     expect refusal().starts_with("{file}: {column}: ")
   }
-}
-
-fn lines_of(file: Str) -> List<Text> {
-  grants.fake_folder().readable.read_text(file).lines().map(line => "{line}")
-}
-
-// Adds a last column to a file, with a cell for each line's number.
-fn add_column(file: Str, name: Text, cell: fn(Int) -> Text) {
-  var text = ""
-  for i, line in lines_of(file) {
-    text.add("{line},{if i == 0 { name } else { cell(i + 1) }}\n")
-  }
-
-  Fs.files[file] = text.into_bytes()
 }
 
 // To a CSV reader, each pair of ditto marks quotes the row between them.

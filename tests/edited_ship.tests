@@ -1,29 +1,10 @@
 // Edits the demo's files as a planner would, and follows each edit through to a stack's forces.
-import grants
 import lashing { Check, Container, Motion, Outcome, Part, Report, Stack, Swing }
-import system { FakeDisk }
-
-const demo_files = embed "../demo/ship/"
-
-fn demo_disk() -> FakeDisk {
-  var disk = FakeDisk.new()
-  for (name, bytes) in demo_files { disk.files[name] = bytes }
-  disk
+import ../src/ship_files {
+  add_column, append, demo_disk, demo_files, lines_of, read, refusal, retype,
 }
 
 with Fs, Disk, FileInfo, FileControl = demo_disk()
-
-fn lines_of(file: Str) -> List<Text> {
-  grants.fake_folder().readable.read_text(file).lines().map(line => "{line}")
-}
-
-// Adds a last column to a file, with the cell that's given for each row.
-fn add_column(file: Str, name: Str, cell: fn(Str) -> Text) {
-  lines = lines_of(file)
-  var text = "{lines[0]},{name}\n"
-  for line in lines[1..] { text.add("{line},{cell(line)}\n") }
-  Fs.files[file] = text.into_bytes()
-}
 
 const design = Motion {
   roll: Swing { degrees: 22.0, period_s: 24.0 },
@@ -41,8 +22,7 @@ fn boxes(
 }
 
 fn solve(bay: Int, row: Int, rods: Text?, containers: [Container]) -> Report {
-  tables = lashing.read_tables(grants.fake_folder().readable)
-  lashing.solve(tables, design, [Stack { bay, row, lashing: rods, containers }])[0]
+  lashing.solve(read(), design, [Stack { bay, row, lashing: rods, containers }])[0]
 }
 
 // Returns the checks on one kind of part, each with its tier.
@@ -80,10 +60,9 @@ test "quoted notes and Windows line endings lose no rod, and change no force" {
 
 // Adds row 5 to bay 22, one tier up, and a copy of the bridge that's anchored level with its base.
 fn add_pedestal() {
-  folder = grants.fake_folder()
-  folder.append("positions.csv", "22,05,84,32.0,7.5,24.6,11.985\n")
+  append("positions.csv", "22,05,84,32.0,7.5,24.6,11.985")
   for line in lines_of("rods.csv").filter(line => line.starts_with("22,bridge,")) {
-    folder.append("rods.csv", "{line.replace("bridge", "pedestal").replace(",2.6,", ",0.0,")}\n")
+    append("rods.csv", line.replace("bridge", "pedestal").replace(",2.6,", ",0.0,"))
   }
 }
 
@@ -109,7 +88,8 @@ test "in a bay with a pedestal, rows that name no lashings stand on twistlocks a
 // Adds the pedestal, and names the lashings of each of bay 22's rows and of bay 2, row 1.
 fn name_lashings(in_bay_2: Text = "") {
   add_pedestal()
-  add_column("positions.csv", "lashings", line => match line.split(',').list() {
+  lines = lines_of("positions.csv")
+  add_column("positions.csv", "lashings", line => match lines[line - 1].split(',').list() {
     ["22", "05", ..] => "pedestal"
     ["22", ..] => "deck; bridge"
     ["02", "01", ..] => in_bay_2
@@ -151,11 +131,7 @@ test "a level bay's rows needn't name their lashings" {
 
 test "a row that names another bay's lashing is an error in the tables" {
   name_lashings(in_bay_2: "deck;bridge")
-  expect lashing.read_tables(grants.fake_folder().readable) fails :lashing_without_rods(
-    2,
-    1,
-    "bridge",
-  )
+  expect read() fails :lashing_without_rods(2, 1, "bridge")
 }
 
 test "a lashing that the row may not use is the reason, even if a container has a fault too" {
@@ -182,11 +158,6 @@ test "a box may weigh just 1,000 kg" {
   expect worst(report, is_post) == "650.9 kN in tier 82"
 }
 
-fn refusal() -> Text {
-  _ = lashing.read_tables(grants.fake_folder().readable) catch e { return "{e}" }
-  "accepted"
-}
-
 test "a slip in the heading `lashings` doesn't let a row use every lashing" {
   heading = each("Lashings", "LASHINGS", "lashing")
   if each(false, true) { add_column("positions.csv", "lashings", _ => "deck") }
@@ -203,10 +174,6 @@ test "a column headed `lashings` is read, and one with another name is ignored" 
   expect laden("bridge").outcome == not_for_row("bridge")
 }
 
-fn retype(file: Str, text: Str, typed: Str) {
-  Fs.files[file] = concat([lines_of(file).join("\n").replace(text, typed)])
-}
-
 fn overlap_of(row: Int, other_row: Int) -> Text {
   "positions.csv has bay 22's rows {row} and {other_row} overlapping"
 }
@@ -220,13 +187,13 @@ test "a row that's typed on top of others can't shelter behind them" {
 
 test "a row may stand clear ahead of another, or on top of one in another bay" {
   line = each("22,05,82,44.5,2.5,22.0,11.985", "23,05,82,32.0,2.5,22.0,11.985")
-  grants.fake_folder().append("positions.csv", line)
+  append("positions.csv", line)
   report = laden("deck")
   expect report.verdict() == :holds and worst(report, is_twistlock) == "229.1 kN in tier 82"
 }
 
 test "rows that share some of their length overlap, at any heights" {
-  grants.fake_folder().append("positions.csv", "22,05,82,43.5,2.5,{each("22.0", "60.0")},11.985")
+  append("positions.csv", "22,05,82,43.5,2.5,{each("22.0", "60.0")},11.985")
   expect refusal() == overlap_of(1, 5)
 }
 
