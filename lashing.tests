@@ -1,3 +1,4 @@
+import ./src/results { containers_of, flagged }
 import ./src/samples { amidships, box, ship, ship_with }
 
 const heavy_sea = Motion {
@@ -14,16 +15,9 @@ fn verdicts(stacks: [Stack], tables: Tables = ship()) -> List<Verdict> {
   solve(tables, heavy_sea, stacks).map(each => each.verdict())
 }
 
-fn containers(stack: Stack, tables: Tables = ship()) -> List<ContainerReport> {
-  [Report { outcome: :solved(found), .. }] =
-    solve(tables, heavy_sea, [stack]) else panic("unsolved")
-  found
-}
-
-fn flagged(stack: Stack) -> List<(Int, Part)> {
-  containers(stack).flat_map(each => {
-    each.checks.filter(check => check.verdict is :over_limit).map(check => (each.tier, check.part))
-  })
+fn report_on(stack: Stack, tables: Tables = ship()) -> Report {
+  [report] = solve(tables, heavy_sea, [stack]) else panic("one stack has one report")
+  report
 }
 
 test "moving a heavy box lower, or adding a bridge, saves a stack" {
@@ -72,19 +66,19 @@ test "a wind at either end of its range is accepted" {
 test "a weight is judged by its own bay and tier, to the kilogram" {
   at_limit = [box(82, 5_000), box(84, 5_000), box(86, 5_000), box(88, 20_000)]
   over = at_limit[..3] + [box(88, 20_001)]
-  expect not flagged(Stack { ..amidships("deck", at_limit), bay: 2 }).has((88, :weight))
-  expect flagged(Stack { ..amidships("deck", over), bay: 2 }).has((88, :weight))
-  expect not flagged(amidships("deck", over)).has((88, :weight))
+  expect not flagged(report_on(Stack { ..amidships("deck", at_limit), bay: 2 })).has((88, :weight))
+  expect flagged(report_on(Stack { ..amidships("deck", over), bay: 2 })).has((88, :weight))
+  expect not flagged(report_on(amidships("deck", over))).has((88, :weight))
 }
 
 test "every post, twistlock, wall and fitted rod is checked" {
-  found = containers(stowed("deck", [20, 20, 20]))
+  found = containers_of(report_on(stowed("deck", [20, 20, 20])))
   expect found.map(each => (each.id, each.checks.size, each.cases.size))
     == [("box 82", 17, 9), ("box 84", 17, 9), ("box 86", 13, 9)]
 }
 
 test "a roll slackens half of the cross rods, and each is taut on one side or the other" {
-  bottom = containers(stowed("deck", [20, 20]))[0]
+  bottom = containers_of(report_on(stowed("deck", [20, 20])))[0]
   for forces in bottom.cases {
     expect forces.slack_rods == match forces.attitude.roll {
       :upright => []
@@ -98,7 +92,8 @@ test "a roll slackens half of the cross rods, and each is taut on one side or th
 
 test "the order of a stack's containers doesn't matter" {
   stack = stowed("bridge", [28, 24, 20, 8])
-  expect containers(Stack { ..stack, containers: stack.containers.reversed() }) == containers(stack)
+  reversed = Stack { ..stack, containers: stack.containers.reversed() }
+  expect containers_of(report_on(reversed)) == containers_of(report_on(stack))
 }
 
 // The demo's bay 2 has the lashing `deck`, and bay 22 has `bridge` as well.
@@ -146,7 +141,7 @@ test "a row gets forces with just the lashings that it may use, and they're the 
       } else if lashing is some(name) and not plan.may_use(name, rows) {
         expect outcome == :unsolved(:lashing_not_for_row(name))
       } else {
-        expect outcome == :solved(containers(stack, alone))
+        expect outcome == :solved(containers_of(report_on(stack, alone)))
       }
     }
   }

@@ -1,5 +1,6 @@
 // Edits the demo's files as a planner would, and follows each edit through to a stack's forces.
-import lashing { Check, Container, Motion, Outcome, Part, Report, Stack, Swing }
+import lashing { Container, Motion, Outcome, Report, Stack, Swing }
+import ../src/results { checks_on, is_post, is_rod, is_twistlock, uplift, worst, worst_with_tier }
 import ../src/ship_files {
   add_column, append, demo_disk, demo_files, lines_of, read, refusal, retype,
 }
@@ -25,25 +26,6 @@ fn solve(bay: Int, row: Int, rods: Text?, containers: [Container]) -> Report {
   lashing.solve(read(), design, [Stack { bay, row, lashing: rods, containers }])[0]
 }
 
-// Returns the checks on one kind of part, each with its tier.
-fn checks_on(report: Report, is_wanted: fn(Part) -> Bool) -> List<(Int, Check)> {
-  :solved(containers) = report.outcome else panic("{report.outcome}")
-  containers.flat_map(each => {
-    each.checks.filter(check => is_wanted(check.part)).map(check => (each.tier, check))
-  })
-}
-
-fn worst(report: Report, is_wanted: fn(Part) -> Bool) -> Text {
-  (tier, check) = checks_on(report, is_wanted).max_by(each => each.1.kn) else panic("no such part")
-  "{check.kn.to_fixed(1)} kN in tier {tier}"
-}
-
-fn is_rod(part: Part) -> Bool { part is :rod(_) }
-
-fn is_twistlock(part: Part) -> Bool { part is :twistlock(_) }
-
-fn is_post(part: Part) -> Bool { part is :corner_post(_) }
-
 test "quoted notes and Windows line endings lose no rod, and change no force" {
   plain = solve(22, 3, "bridge", boxes(4, 25_000))
   add_column("rods.csv", "notes", _ => "\"for 8'6\"\" boxes, galvanised\"")
@@ -54,8 +36,8 @@ test "quoted notes and Windows line endings lose no rod, and change no force" {
   report = solve(22, 3, "bridge", boxes(4, 25_000))
   expect report == plain and report.verdict() == :holds
   expect checks_on(report, is_rod).size == 8
-  expect worst(report, is_rod) == "102.8 kN in tier 84"
-  expect worst(report, is_post) == "602.7 kN in tier 82"
+  expect worst_with_tier(report, is_rod) == "102.8 kN in tier 84"
+  expect worst_with_tier(report, is_post) == "602.7 kN in tier 82"
 }
 
 // Adds row 5 to bay 22, one tier up, and a copy of the bridge that's anchored level with its base.
@@ -81,8 +63,8 @@ test "in a bay with a pedestal, rows that name no lashings stand on twistlocks a
 
   report = solve(22, 5, none, boxes(2, 25_000, from_tier: 84))
   expect report.verdict() == :holds
-  expect worst(report, is_twistlock) == "12.1 kN in tier 84"
-  expect worst(report, is_post) == "238.9 kN in tier 84"
+  expect worst_with_tier(report, is_twistlock) == "12.1 kN in tier 84"
+  expect worst_with_tier(report, is_post) == "238.9 kN in tier 84"
 }
 
 // Adds the pedestal, and names the lashings of each of bay 22's rows and of bay 2, row 1.
@@ -101,8 +83,8 @@ test "with its own lashing the pedestal's stack is overloaded, and it may use no
   name_lashings()
   report = solve(22, 5, "pedestal", high_cubes())
   expect report.verdict() == :overloaded
-  expect worst(report, is_twistlock) == "258.6 kN in tier 84"
-  expect worst(report, is_post) == "886.9 kN in tier 84"
+  expect worst_with_tier(report, is_twistlock) == "258.6 kN in tier 84"
+  expect worst_with_tier(report, is_post) == "886.9 kN in tier 84"
 
   expect solve(22, 5, "bridge", high_cubes()).outcome == not_for_row("bridge")
   expect solve(22, 5, "bridge", []).outcome == not_for_row("bridge")
@@ -113,8 +95,8 @@ test "a row beside the pedestal uses the lashings that it names, and no other" {
   stack = boxes(4, 25_000)
   report = solve(22, 3, "bridge", stack)
   expect report.verdict() == :holds
-  expect worst(report, is_rod) == "102.8 kN in tier 84"
-  expect worst(report, is_post) == "602.7 kN in tier 82"
+  expect worst_with_tier(report, is_rod) == "102.8 kN in tier 84"
+  expect worst_with_tier(report, is_post) == "602.7 kN in tier 82"
 
   expect solve(22, 3, "pedestal", stack).outcome == not_for_row("pedestal")
   expect solve(22, 3, "tower", stack).outcome == :unsolved(:unknown_lashing("tower"))
@@ -125,8 +107,8 @@ test "a level bay's rows needn't name their lashings" {
   name_lashings()
   report = solve(2, 1, "deck", boxes(3, 20_000))
   expect report == before and report.verdict() == :holds
-  expect worst(report, is_rod) == "62.2 kN in tier 82"
-  expect worst(report, is_twistlock).starts_with("47.9 kN")
+  expect worst_with_tier(report, is_rod) == "62.2 kN in tier 82"
+  expect uplift(report) == "47.9"
 }
 
 test "a row that names another bay's lashing is an error in the tables" {
@@ -147,15 +129,16 @@ fn laden(rods: Text, top_kg: Int = 13_000) -> Report {
 
 test "an overloaded stack isn't passed because its top box is given in tonnes" {
   report = laden("deck", 20_000)
-  expect report.verdict() == :overloaded and worst(report, is_twistlock) == "284.3 kN in tier 82"
+  expect report.verdict() == :overloaded
+    and worst_with_tier(report, is_twistlock) == "284.3 kN in tier 82"
   expect laden("deck", each(20, 999)).outcome == :unsolved(:bad_weight(90))
 }
 
 test "a box may weigh just 1,000 kg" {
   report = laden("deck", 1_000)
   expect report.verdict() == :holds
-  expect worst(report, is_twistlock).starts_with("134.4 kN")
-  expect worst(report, is_post) == "650.9 kN in tier 82"
+  expect uplift(report) == "134.4"
+  expect worst_with_tier(report, is_post) == "650.9 kN in tier 82"
 }
 
 test "a slip in the heading `lashings` doesn't let a row use every lashing" {
@@ -168,7 +151,7 @@ test "a slip in the heading `lashings` doesn't let a row use every lashing" {
 test "a column headed `lashings` is read, and one with another name is ignored" {
   add_column("positions.csv", "lashing notes", _ => "deck")
   report = laden("bridge")
-  expect report.verdict() == :holds and worst(report, is_rod).starts_with("109.6 kN")
+  expect report.verdict() == :holds and worst(report, is_rod) == "109.6"
 
   add_column("positions.csv", "lashings", _ => "deck")
   expect laden("bridge").outcome == not_for_row("bridge")
@@ -189,7 +172,8 @@ test "a row may stand clear ahead of another, or on top of one in another bay" {
   line = each("22,05,82,44.5,2.5,22.0,11.985", "23,05,82,32.0,2.5,22.0,11.985")
   append("positions.csv", line)
   report = laden("deck")
-  expect report.verdict() == :holds and worst(report, is_twistlock) == "229.1 kN in tier 82"
+  expect report.verdict() == :holds
+    and worst_with_tier(report, is_twistlock) == "229.1 kN in tier 82"
 }
 
 test "rows that share some of their length overlap, at any heights" {
@@ -206,7 +190,8 @@ test "a rod isn't lost because its lashing is typed with a capital" {
 test "another bay may have other capitals, and a stack must spell its own bay's lashing exactly" {
   retype("rods.csv", "02,deck,", "02,Deck,")
   report = laden("deck")
-  expect report.verdict() == :holds and worst(report, is_twistlock) == "229.1 kN in tier 82"
+  expect report.verdict() == :holds
+    and worst_with_tier(report, is_twistlock) == "229.1 kN in tier 82"
 
   expect checks_on(solve(2, 1, "Deck", boxes(2, 20_000)), is_rod).size == 8
   expect solve(2, 1, "deck", []).outcome == :unsolved(:unknown_lashing("deck"))

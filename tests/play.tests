@@ -1,7 +1,6 @@
 // Stacks whose rods are loose, in bay 22 of the demo's ship.
-import lashing {
-  Container, ContainerReport, End, Motion, Part, Position, Reason, Report, Stack, Swing,
-}
+import lashing { Container, End, Motion, Position, Reason, Report, Stack, Swing }
+import ../src/results { containers_of, flagged, fore_and_aft_rods, post, uplift, worst }
 import ../src/samples { ship, ship_with }
 
 const sea = Motion {
@@ -26,34 +25,9 @@ fn solve(stacks: [Stack], design: Motion = sea) -> List<Report> {
   lashing.solve(ship(), design, stacks)
 }
 
-fn boxes(report: Report) -> List<ContainerReport> {
-  :solved(containers) = report.outcome else panic("{report.outcome}")
-  containers
-}
-
-fn worst(report: Report, is_wanted: fn(Part) -> Bool) -> Text {
-  checks = boxes(report).flat_map(box => box.checks.filter(check => is_wanted(check.part)))
-  (checks.map(check => check.kn).max() else panic("no such part")).to_fixed(1)
-}
-
-// Returns the largest tension in a fore rod, and in an aft one.
-fn tensions(report: Report) -> Text {
-  End.all
-    .map(end => worst(report, part => part is :rod(name) and name.starts_with(end.name)))
-    .join(" ")
-}
-
-fn uplift(report: Report) -> Text { worst(report, part => part is :twistlock(_)) }
-
-fn flagged(report: Report) -> List<(Int, Part)> {
-  boxes(report).flat_map(box => {
-    box.checks.filter(check => check.verdict is :over_limit).map(check => (box.tier, check.part))
-  })
-}
-
 // Counts the rods that are reported as slack, and with 0 kN, in one of the nine attitudes.
 fn slack_count(report: Report, case: Int) -> Int {
-  boxes(report).sum(box => box.cases[case].loads.count(load => {
+  containers_of(report).sum(box => box.cases[case].loads.count(load => {
     load.part is :rod(name) and box.cases[case].slack_rods.has(name) and load.kn == 0.0
   }))
 }
@@ -63,17 +37,19 @@ const heavy_tonnes = [26, 24, 22, 20, 13]
 test "two millimetres of play overload a stack that holds without it" {
   [tight, loose] =
     solve([0.0, 2.0].map(mm => stowed(1, "deck", heavy_tonnes, mm))) else panic("two plans")
-  expect tight.verdict() == :holds and tensions(tight) == "73.4 115.5" and uplift(tight) == "229.1"
+  expect tight.verdict() == :holds
+    and fore_and_aft_rods(tight) == "73.4 115.5"
+    and uplift(tight) == "229.1"
   expect loose.verdict() == :overloaded
-  expect tensions(loose) == "55.0 109.0" and uplift(loose) == "257.6"
+  expect fore_and_aft_rods(loose) == "55.0 109.0" and uplift(loose) == "257.6"
   expect flagged(loose) == [(82, :twistlock(:fore_port)), (82, :twistlock(:fore_starboard))]
 }
 
 test "the same boxes hold from a bridge, whose loose rods are slack when the ship is upright" {
   report = solve([stowed(1, "bridge", heavy_tonnes, 2.0)])[0]
-  expect report.verdict() == :holds and tensions(report) == "71.6 106.3"
-  expect uplift(report) == "125.0" and worst(report, part => part is :corner_post(_)) == "707.4"
-  for case, forces in boxes(report)[0].cases {
+  expect report.verdict() == :holds and fore_and_aft_rods(report) == "71.6 106.3"
+  expect uplift(report) == "125.0" and post(report) == "707.4"
+  for case, forces in containers_of(report)[0].cases {
     expect slack_count(report, case) == if forces.attitude.roll is :upright { 8 } else { 4 }
   }
 }
@@ -84,8 +60,8 @@ test "rods that never take up their play leave the stack on its twistlocks" {
     solve([stowed(1, "deck", tonnes, 50.0), stowed(1, none, tonnes, 0.0)]) else panic("two plans")
   for case in 0..9 {
     expect slack_count(loose, case) == 8
-    for i, box in boxes(loose) {
-      (own, unlashed) = (box.cases[case], boxes(bare)[i].cases[case])
+    for i, box in containers_of(loose) {
+      (own, unlashed) = (box.cases[case], containers_of(bare)[i].cases[case])
       expect own.loads.filter(load => load.part is not :rod(_)) == unlashed.loads
       expect own.feet == unlashed.feet
     }
@@ -104,7 +80,9 @@ test "play adds to the uplift in a gale" {
   expect tight.verdict() == :holds and uplift(tight) == "213.0"
 
   loose = solve([empties(3, "bridge", 1.5)], gale)[0]
-  expect loose.verdict() == :holds and tensions(loose) == "42.1 72.1" and uplift(loose) == "244.1"
+  expect loose.verdict() == :holds
+    and fore_and_aft_rods(loose) == "42.1 72.1"
+    and uplift(loose) == "244.1"
 }
 
 test "play has no effect on a stack with no rods fitted" {

@@ -1,8 +1,7 @@
 // Stacks in a gale, in bay 22 of the demo's ship. From port to starboard, its rows are 4, 2, 0, 1
 // and 3, and they're 2.5 m apart.
-import lashing {
-  Container, ContainerReport, Motion, Part, Position, Report, Roll, Side, Stack, Swing,
-}
+import lashing { Container, Motion, Position, Report, Roll, Stack, Swing }
+import ../src/results { is_rod, is_twistlock, post, racking, uplift, winds, worst, worst_with_tier }
 import ../src/samples { ship, ship_with }
 
 const gale = Motion {
@@ -28,37 +27,8 @@ fn solve(stacks: [Stack], design: Motion = gale) -> List<Report> {
   lashing.solve(ship(), design, stacks)
 }
 
-fn boxes(report: Report) -> List<ContainerReport> {
-  :solved(containers) = report.outcome else panic("{report.outcome}")
-  containers
-}
-
-// Lists the wind's force on each box from the bottom up. It mustn't depend on the pitch.
-fn winds(report: Report, roll: Roll) -> Text {
-  boxes(report)
-    .map(box => {
-      kns = box.cases.filter(each => each.attitude.roll == roll).map(each => each.wind_kn)
-      expect kns == [kns[0], kns[0], kns[0]]
-      if kns[0] == 0.0 { "{kns[0]}" } else { kns[0].to_fixed(1) }
-    })
-    .join(" ")
-}
-
 const bare = "34.0 34.0 34.0 34.0 34.0"
 const spared = "0 0 0 0 0"
-
-fn worst(containers: [ContainerReport], is_wanted: fn(Part) -> Bool) -> Text {
-  checks = containers.flat_map(box => box.checks.filter(check => is_wanted(check.part)))
-  (checks.map(check => check.kn).max() else panic("no such part")).to_fixed(1)
-}
-
-fn uplift(report: Report, sides: [Side] = Side.all) -> Text {
-  worst(boxes(report), part => part is :twistlock(corner) and sides.has(corner.side))
-}
-
-fn post(report: Report) -> Text { worst(boxes(report), part => part is :corner_post(_)) }
-
-fn racking(report: Report) -> Text { worst(boxes(report), part => part is :end_frame(_)) }
 
 test "five empties that hold in the sea alone are overloaded in a gale" {
   still = solve([empties(3)], calm)[0]
@@ -70,7 +40,7 @@ test "five empties that hold in the sea alone are overloaded in a gale" {
   expect winds(report, :upright) == spared
   expect report.verdict() == :overloaded
   expect uplift(report) == "367.4" and post(report) == "458.2" and racking(report) == "113.2"
-  expect worst(boxes(report)[..1], part => part is :twistlock(_)) == "367.4"
+  expect worst_with_tier(report, is_twistlock) == "367.4 kN in tier 82"
 }
 
 test "the wind blows even if the roll is 0°" {
@@ -101,7 +71,7 @@ test "a lower neighbour shelters part of a box, on its own side alone" {
   expect winds(report, :to_starboard) == "0 0 10.7 34.0"
   expect winds(report, :to_port) == "34.0 34.0 34.0 34.0"
   expect report.verdict() == :holds
-  expect worst(boxes(report), part => part is :rod(_)) == "94.2" and post(report) == "509.9"
+  expect worst(report, is_rod) == "94.2" and post(report) == "509.9"
   expect uplift(report, [:port]) == "121.0" and uplift(report, [:starboard]) == "180.6"
 }
 
@@ -185,7 +155,7 @@ test "the wind passes under and over a flat, and acts between the two strips" {
   // It's 11.745 kN on each metre: 0.5 m centred 0.25 m up, and 1.5 m centred 2.25 m up. So each
   // end tips by 11.745 × 3.5 / 2 / 2.259 = 9.10 kN, and each corner bears 9.81 kN of weight.
   expect winds(report, :to_port) == "23.5"
-  expect worst(boxes(report), part => part == :corner_post(:aft_port)) == "18.9"
+  expect worst(report, part => part == :corner_post(:aft_port)) == "18.9"
 }
 
 // Row 9 is clear ahead of the others, so it takes the shelter away just if it's a neighbour.
