@@ -1,84 +1,67 @@
 import ./src/results { containers_of, flagged }
-import ./src/samples { amidships, box, ship, ship_with }
-
-const heavy_sea = Motion {
-  roll: Swing { degrees: 22.0, period_s: 24.0 },
-  pitch: Swing { degrees: 4.0, period_s: 12.0 },
-  axis_m: 13.0,
-}
-
-fn stowed(lashing: Text?, tonnes: [Int]) -> Stack {
-  amidships(lashing, List.filled_by(tonnes.size, i => box(82 + 2 * i, tonnes[i] * 1000)))
-}
-
-fn verdicts(stacks: [Stack], tables: Tables = ship()) -> List<Verdict> {
-  solve(tables, heavy_sea, stacks).map(each => each.verdict())
-}
-
-fn report_on(stack: Stack, tables: Tables = ship()) -> Report {
-  [report] = solve(tables, heavy_sea, [stack]) else panic("one stack has one report")
-  report
-}
+import ./src/samples { amidships, box, sea, ship_with, solve_alone, solve_in, stowed }
 
 test "moving a heavy box lower, or adding a bridge, saves a stack" {
-  expect verdicts([
-    stowed("deck", [8, 12, 18, 22, 26]),
-    stowed("deck", [26, 22, 18, 12, 8]),
-    stowed("bridge", [8, 12, 18, 22, 26]),
-  ]) == [:overloaded, :holds, :holds]
+  reports = solve_in(sea, [
+    stowed(0, "deck", [8_000, 12_000, 18_000, 22_000, 26_000]),
+    stowed(0, "deck", [26_000, 22_000, 18_000, 12_000, 8_000]),
+    stowed(0, "bridge", [8_000, 12_000, 18_000, 22_000, 26_000]),
+  ])
+  expect reports.map(each => each.verdict()) == [:overloaded, :holds, :holds]
 }
 
 test "a stack that can't be solved gets its reason, and the others get their forces" {
-  stacks = [stowed("deck", [20]), Stack { ..stowed("deck", [20]), row: 9 }, stowed(none, [])]
-  reports = solve(ship(), heavy_sea, stacks)
+  stacks = [stowed(0, "deck", [20_000]), stowed(9, "deck", [20_000]), stowed(0, none, [])]
+  reports = solve_in(sea, stacks)
   expect reports.map(each => each.verdict()) == [:holds, :unsolved, :holds]
   expect reports[1] == Report { bay: 22, row: 9, outcome: :unsolved(:unknown_position) }
-  expect solve(ship(), heavy_sea, []).is_empty()
+  expect solve_in(sea, []).is_empty()
 }
 
 test "an impossible motion is every stack's reason" {
   design = each(
-    Motion { ..heavy_sea, roll: Swing { degrees: 22.0, period_s: 0.0 } },
-    Motion { ..heavy_sea, pitch: Swing { degrees: -4.0, period_s: 12.0 } },
-    Motion { ..heavy_sea, axis_m: F64.nan() },
+    Motion { ..sea, roll: Swing { degrees: 22.0, period_s: 0.0 } },
+    Motion { ..sea, pitch: Swing { degrees: -4.0, period_s: 12.0 } },
+    Motion { ..sea, axis_m: F64.nan() },
   )
-  reports = solve(ship(), design, [stowed("deck", [20]), stowed(none, [])])
+  reports = solve_in(design, [stowed(0, "deck", [20_000]), stowed(0, none, [])])
   expect reports.map(each => each.outcome) == [:unsolved(:bad_motion), :unsolved(:bad_motion)]
 }
 
 test "a wind outside 0 to 100 m/s is every stack's reason, unless the motion is bad too" {
-  stacks = [stowed("deck", [20]), stowed(none, []), Stack { ..stowed("tower", [0]), row: 9 }]
-  storm = Motion { ..heavy_sea, wind_m_per_s: each(100.5, -1.0, -1e-9, F64.nan(), F64.infinity()) }
+  stacks = [stowed(0, "deck", [20_000]), stowed(0, none, []), stowed(9, "tower", [0])]
+  storm = Motion { ..sea, wind_m_per_s: each(100.5, -1.0, -1e-9, F64.nan(), F64.infinity()) }
   (design, reason) = each(
     (storm, Reason.bad_wind),
     (Motion { ..storm, roll: Swing { degrees: 91.0, period_s: 24.0 } }, Reason.bad_motion),
     (Motion { ..storm, pitch: Swing { degrees: 4.0, period_s: 0.0 } }, Reason.bad_motion),
     (Motion { ..storm, axis_m: F64.nan() }, Reason.bad_motion),
   )
-  expect solve(ship(), design, stacks).count(each => each.outcome == :unsolved(reason)) == 3
+  expect solve_in(design, stacks).count(each => each.outcome == :unsolved(reason)) == 3
 }
 
 test "a wind at either end of its range is accepted" {
-  design = Motion { ..heavy_sea, wind_m_per_s: each(0.0, -0.0, 100.0) }
-  expect solve(ship(), design, [stowed("deck", [20])])[0].verdict() == :holds
+  design = Motion { ..sea, wind_m_per_s: each(0.0, -0.0, 100.0) }
+  expect solve_in(design, [stowed(0, "deck", [20_000])])[0].verdict() == :holds
 }
 
 test "a weight is judged by its own bay and tier, to the kilogram" {
   at_limit = [box(82, 5_000), box(84, 5_000), box(86, 5_000), box(88, 20_000)]
   over = at_limit[..3] + [box(88, 20_001)]
-  expect not flagged(report_on(Stack { ..amidships("deck", at_limit), bay: 2 })).has((88, :weight))
-  expect flagged(report_on(Stack { ..amidships("deck", over), bay: 2 })).has((88, :weight))
-  expect not flagged(report_on(amidships("deck", over))).has((88, :weight))
+  expect not flagged(solve_alone(Stack { ..amidships("deck", at_limit), bay: 2 }))
+    .has((88, :weight))
+  expect flagged(solve_alone(Stack { ..amidships("deck", over), bay: 2 })).has((88, :weight))
+  expect not flagged(solve_alone(amidships("deck", over))).has((88, :weight))
 }
 
 test "every post, twistlock, wall and fitted rod is checked" {
-  found = containers_of(report_on(stowed("deck", [20, 20, 20])))
+  found = containers_of(solve_alone(stowed(0, "deck", [20_000, 20_000, 20_000])))
   expect found.map(each => (each.id, each.checks.size, each.cases.size))
     == [("box 82", 17, 9), ("box 84", 17, 9), ("box 86", 13, 9)]
 }
 
 test "a roll slackens half of the cross rods, and each is taut on one side or the other" {
-  bottom = containers_of(report_on(stowed("deck", [20, 20])))[0]
+  bottom = containers_of(solve_alone(stowed(0, "deck", [20_000, 20_000])))[0]
   for forces in bottom.cases {
     expect forces.slack_rods == match forces.attitude.roll {
       :upright => []
@@ -91,9 +74,9 @@ test "a roll slackens half of the cross rods, and each is taut on one side or th
 }
 
 test "the order of a stack's containers doesn't matter" {
-  stack = stowed("bridge", [28, 24, 20, 8])
+  stack = stowed(0, "bridge", [28_000, 24_000, 20_000, 8_000])
   reversed = Stack { ..stack, containers: stack.containers.reversed() }
-  expect containers_of(report_on(reversed)) == containers_of(report_on(stack))
+  expect containers_of(solve_alone(reversed)) == containers_of(solve_alone(stack))
 }
 
 // The demo's bay 2 has the lashing `deck`, and bay 22 has `bridge` as well.
@@ -135,13 +118,13 @@ test "a row gets forces with just the lashings that it may use, and they're the 
     choices: List<Text?> = [none, "deck", "bridge", "tower"]
     for lashing in choices {
       stack = Stack { bay: position.bay, row, lashing, containers: tiers.map(tier => box(tier)) }
-      outcome = solve(tables, heavy_sea, [stack])[0].outcome
+      outcome = solve_alone(stack, tables).outcome
       if lashing is some(name) and (name == "tower" or (name == "bridge" and plan.in_bay_2)) {
         expect outcome == :unsolved(:unknown_lashing(name))
       } else if lashing is some(name) and not plan.may_use(name, rows) {
         expect outcome == :unsolved(:lashing_not_for_row(name))
       } else {
-        expect outcome == :solved(containers_of(report_on(stack, alone)))
+        expect outcome == :solved(containers_of(solve_alone(stack, alone)))
       }
     }
   }

@@ -2,40 +2,19 @@
 // and 3, and they're 2.5 m apart.
 import lashing { Container, Motion, Position, Report, Roll, Stack, Swing }
 import ../src/results { is_rod, is_twistlock, post, racking, uplift, winds, worst, worst_with_tier }
-import ../src/samples { ship, ship_with }
-
-const gale = Motion {
-  roll: Swing { degrees: 22.0, period_s: 24.0 },
-  pitch: Swing { degrees: 4.0, period_s: 12.0 },
-  axis_m: 13.0,
-  wind_m_per_s: 40.0,
-}
-
-const calm = Motion { ..gale, wind_m_per_s: 0.0 }
-
-fn stowed(row: Int, weights_kg: [Int], height_m: F64 = 2.896, rods: Text? = none) -> Stack {
-  containers = List.filled_by(weights_kg.size, i => {
-    Container { id: "{i}", tier: 82 + 2 * i, weight_kg: weights_kg[i], height_m }
-  })
-
-  Stack { bay: 22, row, lashing: rods, containers }
-}
-
-fn empties(row: Int, count: Int = 5) -> Stack { stowed(row, List.filled(count, 4_000)) }
-
-fn solve(stacks: [Stack], design: Motion = gale) -> List<Report> {
-  lashing.solve(ship(), design, stacks)
+import ../src/samples {
+  empties, gale, high_cube_m, position, sea, ship, ship_with, solve_alone, solve_in, stowed,
 }
 
 const bare = "34.0 34.0 34.0 34.0 34.0"
 const spared = "0 0 0 0 0"
 
 test "five empties that hold in the sea alone are overloaded in a gale" {
-  still = solve([empties(3)], calm)[0]
+  still = solve_alone(empties(3))
   expect still.verdict() == :holds and uplift(still) == "94.9" and post(still) == "185.6"
   expect winds(still, each(Roll.all)) == spared
 
-  report = solve([empties(3)])[0]
+  report = solve_in(gale, [empties(3)])[0]
   expect winds(report, :to_port) == bare and winds(report, :to_starboard) == bare
   expect winds(report, :upright) == spared
   expect report.verdict() == :overloaded
@@ -45,28 +24,28 @@ test "five empties that hold in the sea alone are overloaded in a gale" {
 
 test "the wind blows even if the roll is 0°" {
   level = Swing { degrees: 0.0, period_s: 12.0 }
-  report =
-    solve([empties(0, 1)], Motion { ..gale, roll: level, pitch: level, wind_m_per_s: 60.0 })[0]
+  design = Motion { ..sea, roll: level, pitch: level, wind_m_per_s: 60.0 }
+  report = solve_in(design, [empties(0, count: 1)])[0]
   expect winds(report, :to_port) == "76.5" and winds(report, :to_starboard) == "76.5"
   expect report.verdict() == :holds
   expect uplift(report) == "14.7" and post(report) == "34.3" and racking(report) == "19.1"
 }
 
 test "a stack between two as high takes no wind, but two rows away is no shelter" {
-  report = solve([empties(0), empties(1), empties(3)])[1]
+  report = solve_in(gale, [empties(0), empties(1), empties(3)])[1]
   expect winds(report, each(Roll.all)) == spared
   expect report.verdict() == :holds and uplift(report) == "94.6"
-  expect report == solve([empties(1)], calm)[0]
+  expect report == solve_alone(empties(1))
 
-  apart = solve([empties(0), empties(3), empties(4)])[0]
+  apart = solve_in(gale, [empties(0), empties(3), empties(4)])[0]
   expect winds(apart, :to_port) == bare and winds(apart, :to_starboard) == bare
   expect apart.verdict() == :overloaded and uplift(apart) == "366.8"
 }
 
 test "a lower neighbour shelters part of a box, on its own side alone" {
-  report = solve([
-    stowed(3, [20_000, 20_000, 10_000, 4_000], rods: "deck"),
-    stowed(1, [20_000, 20_000, 20_000], 2.591, "deck"),
+  report = solve_in(gale, [
+    stowed(3, "deck", [20_000, 20_000, 10_000, 4_000], high_cube_m),
+    stowed(1, "deck", [20_000, 20_000, 20_000]),
   ])[0]
   expect winds(report, :to_starboard) == "0 0 10.7 34.0"
   expect winds(report, :to_port) == "34.0 34.0 34.0 34.0"
@@ -77,61 +56,49 @@ test "a lower neighbour shelters part of a box, on its own side alone" {
 
 test "of two plans for the next row, only what both cover counts, in any order" {
   (count, kns, lifted) = each((2, "0 0 34.0 34.0 34.0", "323.5"), (0, bare, "367.1"))
-  var stacks = [empties(0), empties(1), empties(3), empties(3, count)]
+  var stacks = [empties(0), empties(1), empties(3), empties(3, count: count)]
   for i in 1..4 { stacks.swap(i, each(0..=i)) }
 
-  report = solve(stacks).first_where(each => each.row == 1) else panic("it was passed in")
+  report = solve_in(gale, stacks).first_where(each => each.row == 1) else panic("it was passed in")
   expect winds(report, :to_port) == kns and report.verdict() == :overloaded
   expect uplift(report, [:starboard]) == lifted and uplift(report, [:port]) == "93.9"
 }
 
 test "a neighbour that's refused for its boxes or its lashing covers nothing" {
   (refused, reason) = each<(Stack, lashing.Reason)>(
-    (stowed(3, [4_000, 4_000, 0, 4_000, 4_000]), :bad_weight(86)),
-    (stowed(3, [4_000, 4_000, 4_000, 4_000, 4]), :bad_weight(90)),
-    (Stack { ..empties(3), lashing: "tower" }, :unknown_lashing("tower")),
+    (stowed(3, none, [4_000, 4_000, 0, 4_000, 4_000], high_cube_m), :bad_weight(86)),
+    (stowed(3, none, [4_000, 4_000, 4_000, 4_000, 4], high_cube_m), :bad_weight(90)),
+    (empties(3, "tower"), :unknown_lashing("tower")),
   )
-  reports = solve([empties(0), empties(1), refused])
+  reports = solve_in(gale, [empties(0), empties(1), refused])
   expect reports[2].outcome == :unsolved(reason)
   expect winds(reports[1], :to_port) == bare and winds(reports[1], :to_starboard) == spared
   expect reports[1].verdict() == :overloaded and uplift(reports[1]) == "367.1"
 }
 
 test "a neighbour with loose rods shelters, unless it's refused for its play" {
-  loose = Stack { ..empties(3), lashing: "bridge", play_mm: 1.5 }
-  sheltered = solve([empties(0), empties(1), loose])[1]
+  loose = empties(3, "bridge", play_mm: 1.5)
+  sheltered = solve_in(gale, [empties(0), empties(1), loose])[1]
   expect winds(sheltered, each(Roll.all)) == spared
   expect sheltered.verdict() == :holds and uplift(sheltered) == "94.6"
 
-  reports = solve([empties(0), empties(1), Stack { ..loose, play_mm: -1.0 }])
+  reports = solve_in(gale, [empties(0), empties(1), Stack { ..loose, play_mm: -1.0 }])
   expect reports[2].outcome == :unsolved(:bad_play)
   expect reports[1].verdict() == :overloaded and uplift(reports[1]) == "367.1"
 }
 
 test "a neighbour that's unsolved only by its forces still shelters" {
-  reports = solve([empties(1), stowed(3, [4_000, 4_000], 1e308)])
+  reports = solve_in(gale, [empties(1), stowed(3, none, [4_000, 4_000], 1e308)])
   expect reports[1].outcome == :unsolved(:overflow)
   expect winds(reports[0], :to_port) == spared
-}
-
-fn position(row: Int, starboard_m: F64) -> Position {
-  Position {
-    bay: 22,
-    row,
-    bottom_tier: 82,
-    forward_m: 32.0,
-    starboard_m,
-    above_keel_m: 22.0,
-    length_m: 11.985,
-  }
 }
 
 test "the wind passes under a neighbour on a pedestal" {
   pedestal = Position { ..position(5, 7.5), bottom_tier: 84, above_keel_m: 24.6 }
   raised = Container { id: "raised", tier: 84, weight_kg: 4_000, height_m: 2.591 }
   report = lashing.solve(ship_with([position(1, 2.5), position(3, 5.0), pedestal]), gale, [
-    empties(3, 3),
-    empties(1, 3),
+    empties(3, count: 3),
+    empties(1, count: 3),
     Stack { ..empties(5), containers: [raised] },
   ])[0]
   expect winds(report, :to_port) == "30.5 7.1 34.0" and winds(report, :to_starboard) == "0 0 0"
@@ -148,7 +115,7 @@ test "the wind passes under and over a flat, and acts between the two strips" {
   tables = ship_with([position(3, 5.0), Position { ..position(5, 7.5), above_keel_m: 22.5 }])
   level = Swing { degrees: 0.0, period_s: 12.0 }
   report = lashing.solve(tables, Motion { ..gale, roll: level, pitch: level }, [
-    stowed(3, [4_000], 3.0),
+    stowed(3, none, [4_000], 3.0),
     flat,
   ])[0]
 
@@ -231,7 +198,7 @@ test "an outboard row that's just clear of the next one is exposed" {
 
 test "a neighbour covers nothing if its row may not use its lashing, or a rod has no length" {
   tables = ship_with([position(1, 2.5), Position { ..position(3, 5.0), lashings: "deck" }])
-  reports = lashing.solve(tables, gale, [empties(1), Stack { ..empties(3), lashing: "bridge" }])
+  reports = lashing.solve(tables, gale, [empties(1), empties(3, "bridge")])
   expect reports[1].outcome == :unsolved(:lashing_not_for_row("bridge"))
   expect winds(reports[0], :to_port) == bare
 
@@ -247,12 +214,14 @@ test "a neighbour covers nothing if its row may not use its lashing, or a rod ha
     stiffness_kn: 50_000.0,
   }
 
-  stubbed = lashing.solve(ship([stub]), gale, [empties(1), Stack { ..empties(3), lashing: "stub" }])
+  stubbed = lashing.solve(ship([stub]), gale, [empties(1), empties(3, "stub")])
   expect stubbed[1].outcome == :unsolved(:rod_has_no_length("short"))
   expect winds(stubbed[0], :to_port) == bare
 }
 
 test "a stack in another bay, or with no position, is no neighbour" {
-  expect winds(solve([empties(0), Stack { ..empties(1, 4), bay: 2 }])[0], :to_port) == bare
-  expect winds(solve([empties(0), empties(1), empties(9, 0)])[0], :to_port) == spared
+  expect winds(solve_in(gale, [empties(0), Stack { ..empties(1, count: 4), bay: 2 }])[0], :to_port)
+    == bare
+  expect winds(solve_in(gale, [empties(0), empties(1), empties(9, count: 0)])[0], :to_port)
+    == spared
 }
