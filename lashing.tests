@@ -1,5 +1,5 @@
-import ./src/results { containers_of, flagged }
-import ./src/samples { amidships, box, sea, ship_with, solve_alone, solve_in, stowed }
+import ./src/results { checks_on, containers_of, flagged, is_rod, racking, uplift, worst }
+import ./src/samples { amidships, box, sea, ship, ship_with, solve_alone, solve_in, stowed }
 
 test "moving a heavy box lower, or adding a bridge, saves a stack" {
   reports = solve_in(sea, [
@@ -45,6 +45,18 @@ test "a wind at either end of its range is accepted" {
   expect solve_in(design, [stowed(0, "deck", [20_000])])[0].verdict() == :holds
 }
 
+test "a box's fault comes before an unknown lashing" {
+  (top_kg, reason) = each((20, Reason.bad_weight(84)), (20_000, Reason.unknown_lashing("tower")))
+  expect solve_alone(stowed(1, "tower", [26_000, top_kg])).outcome == :unsolved(reason)
+}
+
+test "the lowest box's fault comes first, and its weight comes before its height" {
+  containers = [box(84, 20), Container { ..box(82, 26_000), height_m: 0.0 }]
+  stack = Stack { bay: 22, row: 1, lashing: "deck", containers }
+  expect solve_alone(stack).outcome == :unsolved(:bad_height(82))
+  expect solve_alone(stowed(1, "deck", [20], 0.0)).outcome == :unsolved(:bad_weight(82))
+}
+
 test "a weight is judged by its own bay and tier, to the kilogram" {
   at_limit = [box(82, 5_000), box(84, 5_000), box(86, 5_000), box(88, 20_000)]
   over = at_limit[..3] + [box(88, 20_001)]
@@ -71,6 +83,35 @@ test "a roll slackens half of the cross rods, and each is taut on one side or th
   }
 
   expect bottom.checks.count(check => check.part is :rod(_) and check.kn > 10.0) == 4
+}
+
+test "a rod is fitted even from an anchor above its casting" {
+  bare = solve_alone(stowed(1, none, [28_000; 5], 0.65))
+  expect bare.verdict() == :overloaded and racking(bare) == "246.6"
+
+  lashed = solve_alone(stowed(1, "bridge", [28_000; 5], 0.65))
+  expect lashed.verdict() == :holds
+  expect worst(lashed, is_rod) == "121.8" and racking(lashed) == "136.3"
+}
+
+test "a vertical rod carries nothing, and eases no uplift" {
+  rods = Corner.all.map(corner => Rod {
+    bay: 22,
+    lashing: "vertical",
+    name: "{corner}",
+    tier: 86,
+    casting: :bottom,
+    corner,
+    anchor_starboard_m: corner.side.sign * 1.1295,
+    anchor_up_m: 2.6,
+    stiffness_kn: 68_000.0,
+  })
+
+  weights_kg = [20_000, 18_000, 16_000, 14_000]
+  report = solve_alone(stowed(1, "vertical", weights_kg), ship(rods))
+  expect checks_on(report, is_rod).map(((_, check)) => check.kn) == [0.0, 0.0, 0.0, 0.0]
+  expect report.verdict() == :holds and uplift(report) == "156.6"
+  expect uplift(solve_alone(stowed(1, none, weights_kg))) == "156.6"
 }
 
 test "the order of a stack's containers doesn't matter" {

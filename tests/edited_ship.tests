@@ -1,6 +1,8 @@
 // Edits the demo's files as a planner would, and follows each edit through to a stack's forces.
 import lashing { Outcome, Report, Stack }
-import ../src/results { checks_on, is_post, is_rod, is_twistlock, uplift, worst, worst_with_tier }
+import ../src/results {
+  checks_on, is_post, is_rod, is_twistlock, post, uplift, worst, worst_with_tier,
+}
 import ../src/samples { high_cube_m, laden, solve_alone, stowed }
 import ../src/ship_files {
   add_column, append, demo_disk, demo_files, lines_of, read, refusal, retype,
@@ -177,4 +179,39 @@ test "another bay may have other capitals, and a stack must spell its own bay's 
   expect solve_edited(Stack { ..stowed(1, "deck", []), bay: 2 }).outcome
     == :unsolved(:unknown_lashing("deck"))
   expect solve_edited(laden("Deck")).outcome == :unsolved(:unknown_lashing("Deck"))
+}
+
+test "two unused columns with one heading are refused, unless it's blank" {
+  heading = each("note", "")
+  for _ in 0..2 { add_column("positions.csv", heading, _ => "checked") }
+  if heading == "note" {
+    expect refusal() == "positions.csv: two columns have the same name, on line 1"
+  } else {
+    report = solve_edited(laden("deck"))
+    expect report.verdict() == :holds and uplift(report) == "229.1"
+  }
+}
+
+test "a tier that's missing from limits.csv hides an empty slot" {
+  var stack = stowed(1, "deck", [26_000, 24_000, 22_000, 20_000])
+  stack.containers[3].tier = 90
+  expect solve_edited(stack).outcome == :unsolved(:nothing_below(90))
+
+  retype("limits.csv", "22,88,245,250,848,150,125,60000\n", "")
+  report = solve_edited(stack)
+  expect report.verdict() == :holds and worst(report, is_rod) == "98.4"
+  expect uplift(report) == "126.5" and post(report) == "637.2"
+}
+
+test "a lashing with a semicolon in its name can be used, but not named for a row" {
+  retype("rods.csv", "22,deck,", "22,deck;long,")
+  report = solve_edited(laden("deck;long"))
+  expect report.verdict() == :holds and uplift(report) == "229.1"
+
+  lines = lines_of("positions.csv")
+  add_column("positions.csv", "lashings", line => {
+    if lines[line - 1].starts_with("22,01,") { "deck;long" } else { "" }
+  })
+
+  expect read() fails :lashing_without_rods(22, 1, "deck")
 }

@@ -62,6 +62,17 @@ test "play adds to the uplift in a gale" {
     and uplift(loose) == "244.1"
 }
 
+test "in a gale and partly sheltered, the loose rods at the door end take the most" {
+  (doors, rods, lifted, pressed) =
+    each((End.aft, "37.3 87.0", "211.4", "510.2"), (End.fore, "87.0 37.3", "194.9", "509.5"))
+  var loose = stowed(3, "deck", [20_000, 20_000, 10_000, 4_000], high_cube_m, play_mm: 2.0)
+  for edit container in loose.containers { container.doors = doors }
+
+  report = solve_in(gale, [stowed(1, "deck", [20_000; 3]), loose])[1]
+  expect report.verdict() == :holds and fore_and_aft_rods(report) == rods
+  expect uplift(report) == lifted and post(report) == pressed
+}
+
 test "play has no effect on a stack with no rods fitted" {
   report = solve_alone(empties(3, none, play_mm: 20.0))
   expect report.verdict() == :holds and uplift(report) == "94.9"

@@ -190,6 +190,20 @@ test "a stack that's clear ahead of the next row still counts as a neighbour" {
     == bare
 }
 
+test "two short stacks end to end give a long one no shelter, though it shelters them" {
+  fore = Position { ..position(3, 5.0), forward_m: 35.066, length_m: 5.853 }
+  aft = Position { ..fore, row: 5, forward_m: 28.934 }
+  tables = ship_with([position(0, 0.0), position(1, 2.5), fore, aft])
+  reports = lashing.solve(tables, gale, [empties(0), empties(1), empties(3), empties(5)])
+  expect winds(reports[1], :to_port) == bare and winds(reports[1], :to_starboard) == spared
+  expect reports[1].verdict() == :overloaded and uplift(reports[1]) == "367.1"
+
+  (short, lifted) = each((reports[2], "234.7"), (reports[3], "234.1"))
+  expect winds(short, :to_port) == "16.6 16.6 16.6 16.6 16.6"
+  expect winds(short, :to_starboard) == spared
+  expect short.verdict() == :holds and uplift(short) == lifted
+}
+
 test "an outboard row that's just clear of the next one is exposed" {
   tables = ship_with([position(0, 0.0), position(1, 2.5), position(3, 4.76)])
   report = lashing.solve(tables, gale, [empties(0), empties(1), empties(3)])[2]
