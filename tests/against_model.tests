@@ -63,6 +63,7 @@ fn tension(forces: Forces, rod: Rod) -> F64 {
   forces.loads.first_where(load => load.part == :rod(rod.name))?.kn else panic("it's fitted")
 }
 
+// Every force, limit and verdict in the reports is the model's.
 fn expect_agreement(case: World, containers: [ContainerReport]) {
   var worst = Map<(Int, Part), F64>()
   for i in 0..9 {
@@ -97,15 +98,16 @@ fn expect_agreement_or_refusal(case: World) {
   }
 }
 
+// In each attitude, the deck and the rods take all that's put on the boxes.
 fn expect_balance(case: World, containers: [ContainerReport]) {
   for i, bottom in containers[0].cases {
     // The sums are of the forces along x, y and z, and of the moments about x, y and z.
     var sums = [0.0; 6]
-    for push in case.pushes(bottom.attitude) { add(edit sums, 0.0, push, 1.0) }
+    for push in case.pushes(bottom.attitude) { add_push(edit sums, 0.0, push, 1.0) }
 
     for rod in case.rods {
       x = sides(rod.corner).0 * case.position.length_m / 2.0
-      add(edit sums, x, case.line(rod).0, tension(containers[rod.tier].cases[i], rod))
+      add_push(edit sums, x, case.line(rod).0, tension(containers[rod.tier].cases[i], rod))
     }
 
     for corner in Corner.all {
@@ -120,14 +122,15 @@ fn expect_balance(case: World, containers: [ContainerReport]) {
         fz: foot.up,
       }
 
-      add(edit sums, end * case.position.length_m / 2.0, push, -1.0)
+      add_push(edit sums, end * case.position.length_m / 2.0, push, -1.0)
     }
 
     expect sums.all(sum => sum.abs() < 1e-6)
   }
 }
 
-fn add(edit sums: [F64; 6], x: F64, p: Push, times: F64) {
+// Adds a push, so many times over, to the sums of forces and moments. It acts `x` forward.
+fn add_push(edit sums: [F64; 6], x: F64, p: Push, times: F64) {
   terms = [p.fx, p.fy, p.fz, p.y * p.fz - p.z * p.fy, p.z * p.fx - x * p.fz, x * p.fy - p.y * p.fx]
   for i, term in terms { sums[i] += term * times }
 }

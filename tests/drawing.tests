@@ -160,44 +160,50 @@ fn overlap(a: Position, b: Position) -> Bool {
     and max(ends(a).0, ends(b).0) < min(ends(a).1, ends(b).1)
 }
 
-// A row that would overlap the stack's is moved ahead of all the others. One that would overlap
-// another row gives its plans to that row.
+// Returns the position that a row is drawn with, which may overlap others.
+fn OtherRow.beside(self, own: Position, row: Int) -> Position {
+  Position {
+    ..own,
+    bay: if @bay % 8 == 7 { 2 } else { 1 },
+    row,
+    forward_m: own.forward_m + @fit.forward_m,
+    starboard_m: own.starboard_m + @side.sign * @gap.metres,
+    above_keel_m: own.above_keel_m + (@raised.map(share => between(6.0, -3.0, share)) else 0.0),
+    length_m: own.length_m + @fit.longer_m,
+  }
+}
+
+// Tables with rows that overlap are refused. So a row that would overlap the stack's own is moved
+// ahead, and one that would overlap an earlier row becomes that row.
+fn made_clear(drawn: Position, own: Position, earlier: [Position]) -> Position {
+  var position = drawn
+  if overlap(position, own) { position.forward_m += 25.0 * F64(earlier.size + 1) }
+  earlier.first_where(other => overlap(other, position)) else position
+}
+
+// Two in every 16 values of `fault` give a stack that's refused, for its weights or its lashing.
+fn OtherPlan.stowed_at(self, position: Position) -> Other {
+  (is_weightless, is_mislashed) = (@fault % 16 == 14, @fault % 16 == 15)
+  Other {
+    position,
+    boxes: List.filled_by(@heights.size, tier => Container {
+      id: "{tier}",
+      tier,
+      weight_kg: if is_weightless { 0 } else { 30_000 },
+      height_m: between(2.9, 0.65, @heights[tier]),
+    }),
+    lashing: if is_mislashed { "unknown" } else { none },
+    is_refused: is_weightless or is_mislashed,
+  }
+}
+
+// Puts the stack in one call with every plan for these rows.
 pub fn among(case: World, rows: [OtherRow]) -> World {
-  var others = List<Other>()
+  var positions = List<Position>(), others = List<Other>()
   for i, row in rows {
-    var position = Position {
-      ..case.position,
-      bay: if row.bay % 8 == 7 { 2 } else { 1 },
-      row: i + 2,
-      forward_m: case.position.forward_m + row.fit.forward_m,
-      starboard_m: case.position.starboard_m + row.side.sign * row.gap.metres,
-      above_keel_m: case.position.above_keel_m
-        + (row.raised.map(share => between(6.0, -3.0, share)) else 0.0),
-      length_m: case.position.length_m + row.fit.longer_m,
-    }
-
-    if overlap(position, case.position) { position.forward_m += 25.0 * F64(i + 1) }
-    if others.first_where(other => overlap(other.position, position)) is some(other) {
-      position = other.position
-    }
-
-    for plan in row.plans {
-      (is_weightless, is_mislashed) = (plan.fault % 16 == 14, plan.fault % 16 == 15)
-      boxes = List.filled_by(plan.heights.size, tier => Container {
-        id: "{tier}",
-        tier,
-        weight_kg: if is_weightless { 0 } else { 30_000 },
-        height_m: between(2.9, 0.65, plan.heights[tier]),
-      })
-
-      rods: Text? = if is_mislashed { "unknown" } else { none }
-      others.push(Other {
-        position,
-        boxes,
-        lashing: rods,
-        is_refused: is_weightless or is_mislashed,
-      })
-    }
+    position = made_clear(row.beside(case.position, i + 2), case.position, positions)
+    positions.push(position)
+    for plan in row.plans { others.push(plan.stowed_at(position)) }
   }
 
   World { ..case, others }

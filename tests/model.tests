@@ -51,14 +51,16 @@ pub fn World.inertia(self, attitude: Attitude, box: Container) -> Push {
   z = @height_of(box.tier) + box.centre_of_gravity * box.height_m
   arm = @position.above_keel_m + z - @motion.axis_m
   tonnes = F64(box.weight_kg) / 1000.0
-  heave = roll_rate * @position.starboard_m + pitch_rate * @position.forward_m
+
+  // Away from the axes, a swing also carries the box up and down.
+  downward = roll_rate * @position.starboard_m + pitch_rate * @position.forward_m
   Push {
     tier: box.tier,
     y: 0.0,
     z,
     fx: tonnes * (9.81 * pitch.sin() + pitch_rate * arm),
     fy: tonnes * (9.81 * pitch.cos() * roll.sin() + roll_rate * arm),
-    fz: tonnes * (-9.81 * pitch.cos() * roll.cos() - heave),
+    fz: tonnes * (-9.81 * pitch.cos() * roll.cos() - downward),
   }
 }
 
