@@ -10,19 +10,22 @@ import ./src/report
 import ./src/shelter
 import ./src/stack
 import ./src/tables
+import ./src/tables/errors
+import ./src/tables/reading
+import ./src/tables/rows
 import ./src/tipping
 
 // The ship's tables.
 pub type Tables = tables.Tables
-pub type TableError = tables.TableError
-pub type Limits = tables.Limits
-pub type Position = tables.Position
-pub type Rod = tables.Rod
-pub type Casting = tables.Casting
-pub type Finite = tables.Finite
-pub type Positive = tables.Positive
-pub type Limit = tables.Limit
-pub type LashingName = tables.LashingName
+pub type TableError = errors.TableError
+pub type Limits = rows.Limits
+pub type Position = rows.Position
+pub type Rod = rows.Rod
+pub type Casting = rows.Casting
+pub type Finite = rows.Finite
+pub type Positive = rows.Positive
+pub type Limit = rows.Limit
+pub type LashingName = rows.LashingName
 
 // What the loading program passes in.
 pub type Motion = motion.Motion
@@ -63,7 +66,7 @@ pub fn read_tables(folder: grants.Readable) -> Tables fails TableError uses file
     handle == folder and name is "limits.csv" | "positions.csv" | "rods.csv"
   }
 
-  tables.read_tables(folder)
+  reading.read_tables(folder)
 }
 
 // Returns a report for each stack, in the same order. Stacks shelter their neighbours from the

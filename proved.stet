@@ -4,7 +4,7 @@ import ./lashing { ContainerReport, Motion, Report, Side, Stack, Tables, solve }
 import ./src/motion { Attitude, weight_kn }
 import ./src/report { answers, take_wind }
 import ./src/shelter { Shelter, has_ends_within, is_sheltered, shelters, span_covers_ends }
-import ./src/tables { Limits }
+import ./src/tables/rows { Limits }
 import ./src/tipping { Load, Part, has_load_on }
 
 spec fn is_permitted(load: Load, row: Limits) -> Bool {

@@ -1,6 +1,6 @@
 // Compares a container's forces with its row of limits.
 import ./motion { Attitude, weight_kn }
-import ./tables { Limits }
+import ./tables/rows { Limits }
 import ./tipping { Forces, Load, Part }
 
 pub type CheckVerdict = within_limit | over_limit

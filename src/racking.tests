@@ -1,7 +1,7 @@
 import ./force { Corner, width_m }
 import ./samples { amidships, box, ship }
 import ./stack { Stack }
-import ./tables { Rod }
+import ./tables/rows { Rod }
 
 // Returns a 5 m rod from the top of a tier, whose anchor is 3 m across and 4 m down. Its stiffness
 // is 10,000 kN/m along its length, which is 3,600 kN/m across the ship.

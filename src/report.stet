@@ -3,7 +3,8 @@ import ./checks { Check }
 import ./motion { Attitude, Motion, attitudes }
 import ./shelter { Shelter }
 import ./stack { Column, Level, Reason, Stack }
-import ./tables { Limits, Rod, Tables }
+import ./tables { Tables }
+import ./tables/rows { Limits, Rod }
 import ./tipping { Forces, has_every_part, has_load_on, has_own_rods }
 import ./wind { is_wind_on }
 

@@ -2,7 +2,8 @@
 import ./force { Side }
 import ./motion { Motion }
 import ./stack { Column, Stack }
-import ./tables { Position, Tables }
+import ./tables { Tables }
+import ./tables/rows { Position }
 
 // Rows at 1.4 m and 4.4 m are 3 m apart, but their difference is rounded to a little more.
 const reach_m = 3.000_000_001

@@ -39,3 +39,12 @@ pub fn add_column(file: Str, heading: Text, cell: fn(Int) -> Text) {
 pub fn retype(file: Str, text: Str, typed: Str) {
   grants.fake_folder().save(file, lines_of(file).join("\n").replace(text, typed))
 }
+
+// The bits of `capitals` say which letters are typed as capitals.
+pub fn in_capitals(name: Str, capitals: u32) -> Text {
+  letters = List.filled_by(name.size, i => {
+    if ((capitals >> i) & 1) == 1 { name[i].upper_ascii() } else { name[i] }
+  })
+
+  letters.into_text() else panic("only ASCII letters were changed")
+}

@@ -1,7 +1,8 @@
 // A stack as the loading program gives it, and the same stack set up from the ship's tables.
 import ./force { End, width_m }
 import ./motion { Point }
-import ./tables { Limits, Position, Rod, Tables }
+import ./tables { Tables }
+import ./tables/rows { Limits, Position, Rod }
 
 // No container is lighter, so a smaller weight is missing, or is in tonnes.
 const least_weight_kg = 1_000

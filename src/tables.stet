@@ -1,70 +1,7 @@
-// The ship's lashing tables, which are three CSV files in one folder. README.md has their columns.
-import csv
-import grants
-import io
-import ./force { Corner, width_m }
-
-pub type Finite = F64 where it.is_finite(), "must be a finite number"
-pub type Positive = F64 where it > 0.0 and it.is_finite(), "must be above 0"
-pub type Limit = F64 where it >= 0.0 and it.is_finite(), "must be 0 or more"
-
-// A rod whose lashing is blank, or a ditto mark, would be left off the stacks that it was meant
-// for, without a word.
-pub type LashingName = Filled where not is_ditto(it), "can't be a ditto mark"
-type Filled = Text where not it.is_blank(), "can't be blank"
-
-fn is_ditto(name: Str) -> Bool { name.split('"').all(part => part.is_blank()) }
-
-// A row of limits.csv, which applies to any container in this bay and tier.
-pub data Limits {
-  bay: Int,
-  tier: Int,
-  rod_kn: Limit,
-  twistlock_kn: Limit,
-  corner_post_kn: Limit,
-  end_racking_kn: Limit,
-  side_racking_kn: Limit,
-  weight_kg: Limit,
-}
-
-// A row of positions.csv: the middle of a stack's base, and its length between corner castings.
-// `lashings` may name those that fit the row, with semicolons between them, as in "deck; bridge".
-pub data Position {
-  bay: Int,
-  row: Int,
-  bottom_tier: Int,
-  forward_m: Finite,
-  starboard_m: Finite,
-  above_keel_m: Finite,
-  length_m: Positive,
-  lashings: Text = "",
-}
-
-// Returns the names in `lashings`, without the spaces around them or any that's empty.
-pub fn Position.named_lashings(self) -> List<Str> {
-  @lashings.split(';').map(name => name.trim()).filter(name => not name.is_empty())
-}
-
-pub type Casting = top | bottom
-
-// A row of rods.csv. The rod lies in the plane of one end of the stack, and runs from a corner
-// casting to an anchor, which is measured from the middle of the stack's base. Its stiffness is
-// E × A, since its length depends on the heights of the containers.
-pub data Rod {
-  bay: Int,
-  lashing: LashingName,
-  name: Text,
-  tier: Int,
-  casting: Casting,
-  corner: Corner,
-  anchor_starboard_m: Finite,
-  anchor_up_m: Finite,
-  stiffness_kn: Positive,
-}
-
-Limits is csv.Csv
-Position is csv.Csv
-Rod is csv.Csv
+// The ship's lashing tables, once their rows are indexed and checked, and how to look them up.
+import ./force { width_m }
+import ./tables/errors { TableError }
+import ./tables/rows { Limits, Position, Rod }
 
 pub type Tables {
   limits: Map<(Int, Int), Limits>,
@@ -109,98 +46,6 @@ pub spec fn is_lashing(rods: [Rod], bay: Int, lashing: Str) -> Bool {
   every i, rod in rods {
     rod.bay == bay and rod.lashing == lashing and every j in 0..i { rods[j].name != rod.name }
   }
-}
-
-pub type TableError =
-  | unreadable(io.Error)
-  | not_csv(file: Text, cause: csv.ParseError)
-  | line_break(file: Text, line: Int)
-  | bad_cell(file: Text, cause: csv.RecordError)
-  | misspelled_heading(file: Text, heading: Text)
-  | repeated_limits(bay: Int, tier: Int)
-  | repeated_position(bay: Int, row: Int)
-  | overlapping_rows(bay: Int, row: Int, other_row: Int)
-  | repeated_rod(bay: Int, lashing: Text, name: Text)
-  | lashing_spelled_twice(bay: Int, name: Text, other_name: Text)
-  | rod_without_limits(bay: Int, tier: Int)
-  | lashing_without_rods(bay: Int, row: Int, name: Text)
-
-TableError is Shown {
-  fn text(self) -> Text {
-    match self {
-      :unreadable(cause) => "{cause}"
-      :not_csv(file, cause) => "{file}: {cause}"
-      :line_break(file, line) => "{file}: a cell has a line break or a ditto mark in it, in the row that begins on line {line}"
-      :bad_cell(file, cause) => "{file}: {cause}"
-      :misspelled_heading(file, heading) =>
-        "{file} has a column headed {heading}, which must be spelled lashings"
-      :repeated_limits(bay, tier) => "limits.csv has bay {bay}, tier {tier} twice"
-      :repeated_position(bay, row) => "positions.csv has bay {bay}, row {row} twice"
-      :overlapping_rows(bay, row, other_row) =>
-        "positions.csv has bay {bay}'s rows {row} and {other_row} overlapping"
-      :repeated_rod(bay, lashing, name) => "rods.csv has {name} twice in bay {bay}'s {lashing}"
-      :lashing_spelled_twice(bay, name, other_name) => "rods.csv has both {name} and {other_name} in bay {bay}, which differ only in their capitals"
-      :rod_without_limits(bay, tier) => "rods.csv uses bay {bay}, tier {tier}, which has no limits"
-      :lashing_without_rods(bay, row, name) => "positions.csv names the lashing {name} for bay {bay}, row {row}, but rods.csv doesn't have it in that bay"
-    }
-  }
-}
-
-pub fn read_tables(folder: grants.Readable) -> Tables fails TableError {
-  Tables.of(
-    read_rows<Limits>(folder, "limits.csv"),
-    read_rows<Position>(folder, "positions.csv"),
-    read_rows<Rod>(folder, "rods.csv"),
-  )
-}
-
-fn read_rows<Row: csv.Csv + Owned>(folder: grants.Readable, file: Str) -> List<Row> {
-  text = folder.read_text(file) catch cause { fail TableError.unreadable(cause) }
-  decode_rows<Row>(file, text)
-}
-
-fn decode_rows<Row: csv.Csv + Owned>(file: Str, text: Str) -> List<Row> {
-  claim terminates
-
-  if first_row_with_line_break(text) is some(line) { fail TableError.line_break(file, line) }
-  if file == "positions.csv" and misspelled_lashings(text) is some(heading) {
-    fail TableError.misspelled_heading(file, heading)
-  }
-
-  options = csv.RecordOptions { trim_cells: true, allow_missing: ["lashings"] }
-  csv.decode<Row>(text, ',', options) catch failure {
-    match failure {
-      csv.ParseError(cause) => fail TableError.not_csv(file, cause)
-      csv.RecordError(cause) => fail TableError.bad_cell(file, cause)
-    }
-  }
-}
-
-// CSV lets a quoted cell run over several lines, so two ditto marks would swallow the row between
-// them. Returns the line on which the first such row begins. Other faults are left to `csv.decode`.
-fn first_row_with_line_break(text: Str) -> Int? {
-  var reader = csv.reader(text, ',')
-  loop {
-    // The quote that's meant to open a later cell may be what ends this one, with a fault.
-    is_read = reader.next() catch fault {
-      return if fault.line > reader.line { reader.line } else { none }
-    }
-
-    if not is_read { return none }
-    if reader.row.any(cell => cell.has('\n') or cell.has('\r')) { return reader.line }
-  }
-}
-
-// The `lashings` column may be left out, so a slip in its heading would lift every row's
-// restriction without a word. A header that isn't CSV is left to `csv.decode`.
-fn misspelled_lashings(text: Str) -> Text? {
-  reader = csv.named_reader(text, ',') catch _ { return none }
-  for name in reader.names {
-    heading = name.trim()
-    if heading != "lashings" and heading.lower_ascii() is "lashing" | "lashings" { return heading }
-  }
-
-  none
 }
 
 // Indexes the rows. A repeated row is refused, since there's no telling which one is meant.
@@ -375,7 +220,7 @@ fn check_rows_apart(positions: [Position]) fails TableError {
     }
 
     edit earlier = bays.get_or_insert(position.bay, [])
-    if earlier.first_where(other => other.overlaps(position)) is some(other) {
+    if earlier.first_where(other => overlap(other, position)) is some(other) {
       fail :overlapping_rows(position.bay, other.row, position.row)
     }
 
@@ -384,12 +229,12 @@ fn check_rows_apart(positions: [Position]) fails TableError {
 }
 
 // Rows that just touch may be a little closer once they're rounded.
-fn Position.overlaps(self, other: Position) -> Bool {
-  claim result == share_deck(self, other) and result == share_deck(other, self)
+fn overlap(a: Position, b: Position) -> Bool {
+  claim result == share_deck(a, b) and result == share_deck(b, a)
 
-  @bay == other.bay
-    and distance(@starboard_m, other.starboard_m) < width_m - 1e-9
-    and distance(@forward_m, other.forward_m) < @length_m / 2.0 + other.length_m / 2.0 - 1e-9
+  a.bay == b.bay
+    and distance(a.starboard_m, b.starboard_m) < width_m - 1e-9
+    and distance(a.forward_m, b.forward_m) < a.length_m / 2.0 + b.length_m / 2.0 - 1e-9
 }
 
 // Unlike with `abs`, the prover can see that the order doesn't matter.

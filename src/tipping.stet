@@ -4,7 +4,7 @@ import ./motion { Attitude, Motion, weight_kn }
 import ./racking { Loading, Tension }
 import ./shelter { Shelter }
 import ./stack { Column, FittedRod, Level, Reason }
-import ./tables { Casting }
+import ./tables/rows { Casting }
 import ./wind { Wind, is_wind_on }
 
 // What a force acts on. Each part belongs to one container.

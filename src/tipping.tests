@@ -1,6 +1,6 @@
 import ./samples { amidships, box, leaning, ship }
 import ./stack { Container }
-import ./tables { Rod }
+import ./tables/rows { Rod }
 
 const to_starboard = Attitude { roll: :to_starboard, pitch: :level }
 
