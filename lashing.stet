@@ -56,7 +56,7 @@ pub type Side = force.Side
 // Reads limits.csv, positions.csv and rods.csv. The tables don't keep the handle.
 pub fn read_tables(folder: grants.Readable) -> Tables fails TableError uses files.read {
   // A read takes as long as the disk does, so `terminates` is claimed of the work after it: see
-  // `decode_rows` and `Tables.of`.
+  // src/tables/reading.stet and `Tables.of`.
   claim never panics
 
   // `uses files.read` alone would allow a file outside the folder.

@@ -7,37 +7,48 @@ import ./rows { Limits, Position, Rod }
 
 pub fn read_tables(folder: grants.Readable) -> Tables fails TableError {
   Tables.of(
-    read_rows<Limits>(folder, "limits.csv"),
-    read_rows<Position>(folder, "positions.csv"),
-    read_rows<Rod>(folder, "rods.csv"),
+    decode_rows<Limits>(read_sheet(folder, "limits.csv")),
+    decode_positions(read_sheet(folder, "positions.csv")),
+    decode_rows<Rod>(read_sheet(folder, "rods.csv")),
   )
 }
 
-fn read_rows<Row: csv.Csv + Owned>(folder: grants.Readable, file: Str) -> List<Row> {
+// One table's text, and the name of its file for errors.
+type Sheet { file: Text, text: Text }
+
+fn read_sheet(folder: grants.Readable, file: Str) -> Sheet {
   text = folder.read_text(file) catch cause { fail TableError.unreadable(cause) }
-  decode_rows<Row>(file, text)
+  if first_row_with_line_break(text) is some(line) { fail TableError.line_break(file, line) }
+  Sheet { file, text }
 }
 
-fn decode_rows<Row: csv.Csv + Owned>(file: Str, text: Str) -> List<Row> {
+fn decode_rows<Row: csv.Csv + Owned>(sheet: Sheet, optional_columns: [Str] = []) -> List<Row> {
   claim terminates
 
-  if first_row_with_line_break(text) is some(line) { fail TableError.line_break(file, line) }
-  if file == "positions.csv" and misspelled_lashings(text) is some(heading) {
-    fail TableError.misspelled_heading(file, heading)
-  }
-
-  options = csv.RecordOptions { trim_cells: true, allow_missing: ["lashings"] }
-  csv.decode<Row>(text, ',', options) catch failure {
+  options = csv.RecordOptions { trim_cells: true, allow_missing: optional_columns }
+  csv.decode<Row>(sheet.text, ',', options) catch failure {
     match failure {
-      csv.ParseError(cause) => fail TableError.not_csv(file, cause)
-      csv.RecordError(cause) => fail TableError.bad_cell(file, cause)
+      csv.ParseError(cause) => fail TableError.not_csv(sheet.file, cause)
+      csv.RecordError(cause) => fail TableError.bad_cell(sheet.file, cause)
     }
   }
+}
+
+fn decode_positions(sheet: Sheet) -> List<Position> {
+  claim terminates
+
+  if misspelled_lashings(sheet.text) is some(heading) {
+    fail TableError.misspelled_heading(sheet.file, heading)
+  }
+
+  decode_rows<Position>(sheet, optional_columns: ["lashings"])
 }
 
 // CSV lets a quoted cell run over several lines, so two ditto marks would swallow the row between
 // them. Returns the line on which the first such row begins. Other faults are left to `csv.decode`.
 fn first_row_with_line_break(text: Str) -> Int? {
+  claim terminates
+
   var reader = csv.reader(text, ',')
   loop {
     // The quote that's meant to open a later cell may be what ends this one, with a fault.

@@ -297,6 +297,15 @@ test "a slip in `lashings` is found in the first column, after a byte-order mark
   expect read() fails :misspelled_heading("positions.csv", "Lashing")
 }
 
+test "a line break comes before a slip in `lashings`, and that comes before a bad cell" {
+  add_column("positions.csv", "Lashings", _ => "deck")
+  append("positions.csv", "30,0,82,1,1,1,long,deck")
+  expect read() fails :misspelled_heading("positions.csv", "Lashings")
+
+  append("positions.csv", "30,1,82,1,9,1,1,\"deck\nbridge\"")
+  expect read() fails :line_break("positions.csv", 11)
+}
+
 test "other headings are ignored, as `Lashings` is in the other two files" {
   whole = read()
   (file, heading) = each(
