@@ -63,3 +63,9 @@ pub data Rod {
 Limits is csv.Csv
 Position is csv.Csv
 Rod is csv.Csv
+
+// The definition below is for claims.
+
+pub spec fn has_row<Row: Exact>(rows: [Row], row: Row) -> Bool {
+  any other in rows { identical(other, row) }
+}
