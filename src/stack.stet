@@ -7,6 +7,9 @@ import ./tables/rows { Limits, Position, Rod }
 // No container is lighter, so a smaller weight is missing, or is in tonnes.
 const least_weight_kg = 1_000
 
+const least_play_mm = 0.0
+const most_play_mm = 50.0
+
 // The defaults are those that class rules commonly take for a steel box.
 pub data Container {
   id: Text,
@@ -68,7 +71,7 @@ Reason is Shown {
       :repeated_tier(tier) => "tier {tier} has more than one container"
       :nothing_below(tier) => "the container in tier {tier} has an empty slot below it"
       :rod_has_no_length(name) => "the rod {name} is anchored at its own casting"
-      :bad_play => "the rods need a play of 0 to 50 mm"
+      :bad_play => "the rods need a play of {least_play_mm} to {most_play_mm} mm"
       :dropped_rod_stretched(name) => "the roll throws the containers opposite ways, and stretches the rod {name} after it's dropped"
       :overflow => "a force is too large to work out"
     }
@@ -95,6 +98,14 @@ pub data Column {
   play_m: F64,
 } where rods.all(fitted => fitted.level < levels.size)
 
+// A stack with several faults gets the first of these as its reason. Callers see which, so the
+// steps below have to stay in this order.
+// 1. The tables don't have its position.
+// 2. Its bay has its lashing, but its row may not use it.
+// 3. A container has a fault. The lowest comes first, and `stow` has the order within one.
+// 4. Its bay doesn't have its lashing.
+// 5. A rod has no length.
+// 6. Its play is out of range.
 pub fn Column.of(tables: Tables, stack: Stack) -> Column fails Reason {
   claim if succeeds { result.levels.size == stack.containers.size }
   claim if succeeds {
@@ -118,20 +129,15 @@ pub fn Column.of(tables: Tables, stack: Stack) -> Column fails Reason {
   claim if fails reason { reason.is_true_of(tables, stack) }
 
   position = tables.position(stack.bay, stack.row) else fail :unknown_position
-  if stack.lashing is some(name) and tables.bars(position, name) { fail :lashing_not_for_row(name) }
-
+  check_lashing_for_row(tables, position, stack)
   rising = stack.containers.sorted_by(each => each.tier)
   levels = stow(tables, stack.bay, position, rising)
 
   prove every tier: Int { is_filled(tier, rising) == is_filled(tier, stack.containers) }
 
-  rods: List<Rod> = match stack.lashing {
-    some(name) => tables.rods(stack.bay, name) else fail :unknown_lashing(name)
-    none => []
-  }
-
+  rods = find_rods(tables, stack)
   fitted = fit_all(rods, levels)
-  if not (0.0 <= stack.play_mm <= 50.0) { fail :bad_play }
+  if not (least_play_mm <= stack.play_mm <= most_play_mm) { fail :bad_play }
 
   Column {
     length_m: position.length_m,
@@ -147,7 +153,18 @@ internal fn Column.top_above_keel_m(self, level: Level) -> F64 {
   @above_keel_m + (level.base_m + level.container.height_m)
 }
 
-// Stands each container on the one before it.
+// A lashing that the bay doesn't have gets past this, and is left to `find_rods`.
+fn check_lashing_for_row(tables: Tables, position: Position, stack: Stack) fails Reason {
+  proved require identical(tables.position(stack.bay, stack.row), some(position))
+
+  name = stack.lashing else return
+  if tables.has_lashing(stack.bay, name) and not tables.allows(position, name) {
+    fail :lashing_not_for_row(name)
+  }
+}
+
+// Stands each container on the one before it. A container with several faults gets the first that's
+// looked for here.
 fn stow(tables: Tables, bay: Int, position: Position, containers: [Container]) -> List<Level>
     fails Reason {
   proved require every i in 0..containers.size {
@@ -224,6 +241,11 @@ fn stow(tables: Tables, bay: Int, position: Position, containers: [Container]) -
   }
 
   levels
+}
+
+fn find_rods(tables: Tables, stack: Stack) -> List<Rod> fails Reason {
+  name = stack.lashing else return []
+  tables.rods(stack.bay, name) else fail :unknown_lashing(name)
 }
 
 fn fit_all(rods: [Rod], levels: [Level]) -> List<FittedRod> fails Reason {
@@ -404,7 +426,8 @@ pub spec fn Column.is_set_up_from(self, tables: Tables, stack: Stack) -> Bool {
     and identical(@play_m, stack.play_mm / 1000.0)
 }
 
-// Returns one of the rows of the stack's bay.
+// Returns one of the rows of the stack's bay. It's for proved.stet, which is outside src/ and so
+// can't call `Tables.position`. Making that `pub` would hand it to the package's users too.
 pub spec fn Stack.position_in_bay(self, tables: Tables, row: Int) -> Position? {
   tables.position(@bay, row)
 }

@@ -1,4 +1,4 @@
-import ./samples { amidships, box, ship }
+import ./samples { amidships, box, position, ship }
 
 test "containers stand in order of their tiers, each with its own limits" {
   high_cube = Container { ..box(84), height_m: 2.9 }
@@ -74,6 +74,39 @@ test reason_for {
   amidships(none, [box(82, 0)])                      => :bad_weight(82)
   amidships(none, [box(82), box(84, -1)])            => :bad_weight(84)
   amidships(none, [])                                => none
+}
+
+test "a stack with several faults gets the first in order, until each is mended" {
+  stub = Rod {
+    bay: 22,
+    lashing: "stub",
+    name: "short",
+    tier: 82,
+    casting: :bottom,
+    corner: :aft_port,
+    anchor_starboard_m: -width_m / 2.0,
+    anchor_up_m: 0.0,
+    stiffness_kn: 50_000.0,
+  }
+
+  tables = Tables.of(
+    [ship().limits_for(22, 82) else panic("the demo has it")],
+    [Position { ..position(0, 0.0), lashings: "stub" }],
+    [stub, Rod { ..stub, lashing: "other" }],
+  )
+
+  var stack = Stack { bay: 22, row: 9, lashing: "other", containers: [box(82, 0)], play_mm: -1.0 }
+  expect reason_for(stack, tables) == :unknown_position
+  stack.row = 0
+  expect reason_for(stack, tables) == :lashing_not_for_row("other")
+  stack.lashing = "tower"
+  expect reason_for(stack, tables) == :bad_weight(82)
+  stack.containers = [box(82)]
+  expect reason_for(stack, tables) == :unknown_lashing("tower")
+  stack.lashing = "stub"
+  expect reason_for(stack, tables) == :rod_has_no_length("short")
+  stack.lashing = none
+  expect reason_for(stack, tables) == :bad_play
 }
 
 test "a container with an impossible number is refused" {

@@ -112,17 +112,21 @@ internal fn Tables.rods(self, bay: Int, lashing: Str) -> List<Rod>? {
   @lashings.get((bay, lashing))
 }
 
-// Returns true if the bay has this lashing, but it isn't one for this row. Anchors are measured
-// from a stack's own base, so rows that start at different tiers can't be taken to share them.
-internal fn Tables.bars(self, position: Position, lashing: Str) -> Bool {
+internal fn Tables.has_lashing(self, bay: Int, lashing: Str) -> Bool {
+  claim result == (@rods(bay, lashing) is not none)
+
+  @lashings.has((bay, lashing))
+}
+
+// Returns true if the row may use this lashing of its bay. Anchors are measured from a stack's own
+// base, so rows that start at different tiers can't be taken to share them.
+internal fn Tables.allows(self, position: Position, lashing: Str) -> Bool {
   proved require identical(@position(position.bay, position.row), some(position))
 
-  claim result == (@rods(position.bay, lashing) is not none and not @may_use(position, lashing))
+  claim result == @may_use(position, lashing)
 
-  if not @lashings.has((position.bay, lashing)) { return false }
   named = position.named_lashings()
-  if not named.is_empty() { return not named.has(lashing) }
-  @stepped_bays.has(position.bay)
+  if named.is_empty() { not @stepped_bays.has(position.bay) } else { named.has(lashing) }
 }
 
 // Returns the bay's next tier above this one. Ships differ in how they number their tiers.
@@ -139,7 +143,7 @@ internal fn Tables.tier_above(self, bay: Int, tier: Int) -> Int? {
     .min()
 }
 
-// The definition below is for claims. It gives the rule again, so that a slip in `bars` is caught.
+// The definition below is for claims. It gives the rule again, so that a slip above is caught.
 
 internal spec fn Tables.may_use(self, position: Position, lashing: Str) -> Bool {
   position.named_lashings().has(lashing)
