@@ -11,6 +11,10 @@ pub fn Force.is_finite(self) -> Bool {
 // The distance across an ISO container, between the centres of its corner castings.
 pub const width_m = 2.259
 
+// Lengths are rounded as they're added and subtracted, so two that should be equal may differ by a
+// little. A comparison of lengths allows this much for that.
+pub const rounding_m = 1e-9
+
 // The sign says which way each end or side lies from the middle of the container.
 pub table End | sign: F64 {
   fore        | 1.0

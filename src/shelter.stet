@@ -1,12 +1,12 @@
 // Finds the heights at which the stacks alongside keep the wind off each stack.
-import ./force { Side }
+import ./force { Side, rounding_m }
 import ./motion { Motion }
 import ./stack { Column, Stack }
 import ./tables { Tables }
 import ./tables/rows { Position }
 
-// Rows at 1.4 m and 4.4 m are 3 m apart, but their difference is rounded to a little more.
-const reach_m = 3.000_000_001
+// A stack that's further across the deck than this isn't a neighbour.
+const reach_m = 3.0
 
 // A range of heights above the keel. It's empty unless its top is above its bottom.
 pub data Band { bottom_m: F64 = 0.0, top_m: F64 = 0.0 }
@@ -110,10 +110,11 @@ fn sheltered(own: Position, windward: Side, rows: Map<Int, Row>) -> Band {
   shared else Band {}
 }
 
+// Rows at 1.4 m and 4.4 m are 3 m apart, but their difference is rounded to a little more.
 fn is_neighbour(other: Position, own: Position, windward: Side) -> Bool {
   claim result == is_beside(other, own, windward)
 
-  0.0 < windward.sign * (other.starboard_m - own.starboard_m) <= reach_m
+  0.0 < windward.sign * (other.starboard_m - own.starboard_m) <= reach_m + rounding_m
 }
 
 // Ends that are level may be a little apart once they're rounded.
@@ -121,7 +122,8 @@ fn runs_whole_length(other: Position, own: Position) -> Bool {
   claim result == spans(other, own)
 
   other.length_m >= own.length_m
-    and (other.forward_m - own.forward_m).abs() <= (other.length_m - own.length_m) / 2.0 + 1e-9
+    and (other.forward_m - own.forward_m).abs()
+      <= (other.length_m - own.length_m) / 2.0 + rounding_m
 }
 
 // The definitions below are for claims. They give the rule again, stack by stack.

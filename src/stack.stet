@@ -1,5 +1,5 @@
 // A stack as the loading program gives it, and the same stack set up from the ship's tables.
-import ./force { End, width_m }
+import ./force { End, rounding_m, width_m }
 import ./motion { Point }
 import ./tables { Tables }
 import ./tables/rows { Limits, Position, Rod }
@@ -281,7 +281,7 @@ fn fit(rod: Rod, level: Size, hooked_to: Level) -> FittedRod fails Reason {
   length_m = across_m.hypot(up_m)
 
   // Heights are rounded as they're added up, so a rod of no length may come out as a tiny one.
-  if length_m < 1e-9 { fail :rod_has_no_length(rod.name) }
+  if length_m < rounding_m { fail :rod_has_no_length(rod.name) }
 
   FittedRod {
     rod,

@@ -1,5 +1,5 @@
 // Checks the tables' rows against each other, for slips that no one row shows.
-import ../force { width_m }
+import ../force { rounding_m, width_m }
 import ./errors { TableError }
 import ./rows { Position, Rod, has_row }
 
@@ -32,8 +32,8 @@ fn overlap(a: Position, b: Position) -> Bool {
   claim result == share_deck(a, b) and result == share_deck(b, a)
 
   a.bay == b.bay
-    and distance(a.starboard_m, b.starboard_m) < width_m - 1e-9
-    and distance(a.forward_m, b.forward_m) < a.length_m / 2.0 + b.length_m / 2.0 - 1e-9
+    and distance(a.starboard_m, b.starboard_m) < width_m - rounding_m
+    and distance(a.forward_m, b.forward_m) < a.length_m / 2.0 + b.length_m / 2.0 - rounding_m
 }
 
 // Unlike with `abs`, the prover can see that the order doesn't matter.
