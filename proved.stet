@@ -3,7 +3,7 @@
 import ./lashing { ContainerReport, Motion, Report, Side, Stack, Tables, solve }
 import ./src/motion { Attitude, weight_kn }
 import ./src/report { answers, take_wind }
-import ./src/shelter { Shelter, has_ends_within, is_sheltered, shelters, span_covers_ends }
+import ./src/shelter { Shelter, is_sheltered, shelters, span_covers_ends, spans_by_ends_spec }
 import ./src/tables/rows { Limits }
 import ./src/tipping { Load, Part, has_load_on }
 
@@ -202,7 +202,7 @@ pub proof fn no_open_end_is_spared(
           :port => -3.0 <= there.starboard_m - here.starboard_m < 0.0
           :starboard => 0.0 < there.starboard_m - here.starboard_m <= 3.0
         } {
-      has_ends_within(here, there)
+      spans_by_ends_spec(there, here)
     }
   } by {
     if own.position_in_bay(ship, own.row) is some(here)

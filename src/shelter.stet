@@ -1,4 +1,7 @@
 // Finds the heights at which the stacks alongside keep the wind off each stack.
+//
+// That takes two ideas. Another row is a neighbour if it's close enough to windward, and it spans a
+// stack's row if it runs that row's whole length.
 import ./force { Side, rounding_m }
 import ./motion { Motion }
 import ./stack { Column, Stack }
@@ -89,21 +92,21 @@ fn sheltered(own: Position, windward: Side, rows: Map<Int, Row>) -> Band {
   var shared: Band? = none
   for _, row in rows {
     invariant (shared is not none) == any key, done in rows {
-      not _rest.has(key) and is_beside(done.position, own, windward)
+      not _rest.has(key) and is_neighbour_spec(done.position, own, windward)
     }
 
     invariant if shared is some(band) {
       every height_m: F64 {
         band.has(height_m) == every key, done in rows {
-          if not _rest.has(key) and is_beside(done.position, own, windward) {
-            spans(done.position, own) and done.cover.has(height_m)
+          if not _rest.has(key) and is_neighbour_spec(done.position, own, windward) {
+            spans_spec(done.position, own) and done.cover.has(height_m)
           }
         }
       }
     }
 
     if not is_neighbour(row.position, own, windward) { continue }
-    if not runs_whole_length(row.position, own) { return Band {} }
+    if not spans(row.position, own) { return Band {} }
     shared = (shared else row.cover).overlap(row.cover)
   }
 
@@ -112,21 +115,24 @@ fn sheltered(own: Position, windward: Side, rows: Map<Int, Row>) -> Band {
 
 // Rows at 1.4 m and 4.4 m are 3 m apart, but their difference is rounded to a little more.
 fn is_neighbour(other: Position, own: Position, windward: Side) -> Bool {
-  claim result == is_beside(other, own, windward)
+  claim result == is_neighbour_spec(other, own, windward)
 
   0.0 < windward.sign * (other.starboard_m - own.starboard_m) <= reach_m + rounding_m
 }
 
-// Ends that are level may be a little apart once they're rounded.
-fn runs_whole_length(other: Position, own: Position) -> Bool {
-  claim result == spans(other, own)
+// Returns true if `other` runs the whole length of `own`. Ends that are level may be a little apart
+// once they're rounded.
+fn spans(other: Position, own: Position) -> Bool {
+  claim result == spans_spec(other, own)
 
   other.length_m >= own.length_m
     and (other.forward_m - own.forward_m).abs()
       <= (other.length_m - own.length_m) / 2.0 + rounding_m
 }
 
-// The definitions below are for claims. They give the rule again, stack by stack.
+// The definitions below are for claims. They give the rule again, stack by stack, with their own
+// figures. A name that ends in `_spec` is the spec of `is_neighbour` or `spans`, and one that also
+// begins with `stack_` takes stacks in place of their positions.
 
 pub spec fn Band.has(self, height_m: F64) -> Bool { @bottom_m <= height_m < @top_m }
 
@@ -145,55 +151,57 @@ pub spec fn is_sheltered(
   windward: Side,
   height_m: F64,
 ) -> Bool {
-  (any other in stacks { are_neighbours(tables, other, own, windward) }) and every other in stacks {
-    if are_neighbours(tables, other, own, windward) {
-      is_alongside(tables, other, own) and stands_at(tables, other, height_m)
+  (any other in stacks { stack_is_neighbour_spec(tables, other, own, windward) })
+    and every other in stacks {
+      if stack_is_neighbour_spec(tables, other, own, windward) {
+        stack_spans_spec(tables, other, own) and stands_at(tables, other, height_m)
+      }
     }
-  }
 }
 
-spec fn are_neighbours(tables: Tables, other: Stack, own: Stack, windward: Side) -> Bool {
+spec fn stack_is_neighbour_spec(tables: Tables, other: Stack, own: Stack, windward: Side) -> Bool {
   other.bay == own.bay
     and tables.position(other.bay, other.row) is some(there)
     and tables.position(own.bay, own.row) is some(here)
-    and is_beside(there, here, windward)
+    and is_neighbour_spec(there, here, windward)
 }
 
-spec fn is_beside(other: Position, own: Position, windward: Side) -> Bool {
+spec fn is_neighbour_spec(other: Position, own: Position, windward: Side) -> Bool {
   match windward {
     :port => -3.000_000_001 <= other.starboard_m - own.starboard_m < 0.0
     :starboard => 0.0 < other.starboard_m - own.starboard_m <= 3.000_000_001
   }
 }
 
-spec fn is_alongside(tables: Tables, other: Stack, own: Stack) -> Bool {
+spec fn stack_spans_spec(tables: Tables, other: Stack, own: Stack) -> Bool {
   tables.position(other.bay, other.row) is some(there)
     and tables.position(own.bay, own.row) is some(here)
-    and spans(there, here)
+    and spans_spec(there, here)
 }
 
 // It's no shorter, and neither end of `own` sticks out beyond it by over a billionth of a metre.
-spec fn spans(other: Position, own: Position) -> Bool {
+spec fn spans_spec(other: Position, own: Position) -> Bool {
   spare_m = (other.length_m - own.length_m) / 2.0 + 1e-9
   other.length_m >= own.length_m and -spare_m <= other.forward_m - own.forward_m <= spare_m
 }
 
 // This goes by the ends themselves, and allows a second billionth of a metre for their rounding.
-pub spec fn has_ends_within(own: Position, other: Position) -> Bool {
+pub spec fn spans_by_ends_spec(other: Position, own: Position) -> Bool {
   opaque
 
-  if has_usual_sizes(own) and has_usual_sizes(other) {
+  if is_within_a_kilometre(own) and is_within_a_kilometre(other) {
     own.forward_m + own.length_m / 2.0 <= other.forward_m + other.length_m / 2.0 + 2e-9
       and own.forward_m - own.length_m / 2.0 >= other.forward_m - other.length_m / 2.0 - 2e-9
   }
 }
 
-spec fn has_usual_sizes(position: Position) -> Bool {
+// Rounding only has a limit if the numbers do.
+spec fn is_within_a_kilometre(position: Position) -> Bool {
   -1000.0 <= position.forward_m <= 1000.0 and 0.0 <= position.length_m <= 1000.0
 }
 
 pub proof fn span_covers_ends(other: Position, own: Position) {
-  claim if spans(other, own) { has_ends_within(own, other) }
+  claim if spans_spec(other, own) { spans_by_ends_spec(other, own) }
 }
 
 // It isn't refused, and this height is between its base and the top of its top container.
@@ -229,9 +237,9 @@ spec fn Row.merges(self, tables: Tables, stacks: [Stack], bay: Int, row: Int) ->
 }
 
 spec fn all_cover(rows: Map<Int, Row>, own: Position, windward: Side, height_m: F64) -> Bool {
-  (any _, row in rows { is_beside(row.position, own, windward) }) and every _, row in rows {
-    if is_beside(row.position, own, windward) {
-      spans(row.position, own) and row.cover.has(height_m)
+  (any _, row in rows { is_neighbour_spec(row.position, own, windward) }) and every _, row in rows {
+    if is_neighbour_spec(row.position, own, windward) {
+      spans_spec(row.position, own) and row.cover.has(height_m)
     }
   }
 }
@@ -261,17 +269,17 @@ proof fn rows_stand_for_stacks(
   here = tables.position(own.bay, own.row) else return
   rows = bays.get(own.bay) else return
   prove every other in stacks {
-    if are_neighbours(tables, other, own, windward) {
+    if stack_is_neighbour_spec(tables, other, own, windward) {
       rows.get(other.row) is some(row)
         and row.merges(tables, stacks, own.bay, other.row)
-        and is_beside(row.position, here, windward)
+        and is_neighbour_spec(row.position, here, windward)
     }
   }
 
   prove every number, row in rows {
-    if is_beside(row.position, here, windward) {
+    if is_neighbour_spec(row.position, here, windward) {
       any other in stacks {
-        other.row == number and are_neighbours(tables, other, own, windward)
+        other.row == number and stack_is_neighbour_spec(tables, other, own, windward)
       }
     }
   }
