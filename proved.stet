@@ -1,11 +1,15 @@
 // The harms that must never happen, stated of the package's own calls. This file is only here for
 // its proofs.
 import ./lashing { ContainerReport, Motion, Report, Side, Stack, Tables, solve }
-import ./src/motion { Attitude, weight_kn }
+import ./src/motion { Attitude, Roll, weight_kn }
 import ./src/report { answers, take_wind }
-import ./src/shelter { Shelter, is_sheltered, shelters, span_covers_ends, spans_by_ends_spec }
+import ./src/shelter {
+  Shelter, is_sheltered, shelters, span_covers_ends, spans_by_ends_spec, spans_spec,
+}
+import ./src/stack { Column }
 import ./src/tables/rows { Limits }
 import ./src/tipping { Load, Part, has_load_on }
+import ./src/wind { empty_band_is_no_shelter, is_wind_on }
 
 spec fn is_permitted(load: Load, row: Limits) -> Bool {
   match load.part {
@@ -184,24 +188,131 @@ pub proof fn no_box_is_wrongly_spared(ship: Tables, design: Motion, stacks: [Sta
   }
 }
 
-// If a stack has shelter on one side, neither of its ends is out in the open past a stack there.
-pub proof fn no_open_end_is_spared(
+// One of the stack's ends is out in the open, past a stack that's at most 3 m away on this side.
+spec fn has_open_end(ship: Tables, stacks: [Stack], own: Stack, windward: Side) -> Bool {
+  any other in stacks {
+    other.bay == own.bay
+      and own.position_in_bay(ship, own.row) is some(here)
+      and own.position_in_bay(ship, other.row) is some(there)
+      and match windward {
+        :port => -3.0 <= there.starboard_m - here.starboard_m < 0.0
+        :starboard => 0.0 < there.starboard_m - here.starboard_m <= 3.0
+      }
+      and not spans_by_ends_spec(there, here)
+  }
+}
+
+// The ship is rolled away from the side that the wind comes from.
+spec fn rolled_by(windward: Side) -> Roll {
+  if windward is :port { :to_starboard } else { :to_port }
+}
+
+// With the wind from this side, each container takes all that it would with no shelter.
+spec fn take_full_wind(
+  containers: [ContainerReport],
+  ship: Tables,
+  design: Motion,
+  stack: Stack,
+  windward: Side,
+) -> Bool {
+  roll = rolled_by(windward)
+  Column.of(ship, stack) returns column
+    and column.levels.size == containers.size
+    and every i, container in containers {
+      every forces in container.cases {
+        if forces.attitude.roll == roll {
+          is_wind_on(forces.wind_kn, column.levels[i], column, Shelter {}, design, roll)
+        }
+      }
+    }
+}
+
+// A stack with an end in the open on one side is spared none of the wind from that side.
+pub proof fn no_open_end_is_spared(ship: Tables, design: Motion, stacks: [Stack], windward: Side) {
+  claim every i, report in solve(ship, design, stacks) {
+    if report.outcome is :solved(containers) and has_open_end(ship, stacks, stacks[i], windward) {
+      take_full_wind(containers, ship, design, stacks[i], windward)
+    }
+  } by {
+    exposes_each(
+      report,
+      ship,
+      design,
+      stacks,
+      stacks[i],
+      shelters(ship, design, stacks)[i],
+      windward,
+    )
+  }
+}
+
+proof fn exposes_each(
+  report: Report,
+  ship: Tables,
+  design: Motion,
+  stacks: [Stack],
+  own: Stack,
+  shelter: Shelter,
+  windward: Side,
+) {
+  require answers(report, ship, design, own, shelter)
+  require design.wind_m_per_s == 0.0 or shelter.is_right(ship, stacks, own)
+
+  claim if report.outcome is :solved(containers) and has_open_end(ship, stacks, own, windward) {
+    take_full_wind(containers, ship, design, own, windward)
+  }
+
+  :solved(found) = report.outcome else return
+  if not has_open_end(ship, stacks, own, windward) { return }
+
+  // A band that isn't empty has its own bottom in it.
+  band = if windward is :port { shelter.port } else { shelter.starboard }
+  open_end_has_no_shelter(ship, stacks, own, windward, band.bottom_m)
+  prove design.wind_m_per_s == 0.0 or band.is_empty()
+
+  prove Column.of(ship, own) returns column and column.levels.size == found.size
+  if Column.of(ship, own) returns column {
+    prove every i, container in found {
+      every forces in container.cases {
+        if forces.attitude.roll == rolled_by(windward) {
+          is_wind_on(
+            forces.wind_kn,
+            column.levels[i],
+            column,
+            Shelter {},
+            design,
+            forces.attitude.roll,
+          )
+        }
+      }
+    } by {
+      empty_band_is_no_shelter(
+        forces.wind_kn,
+        column.levels[i],
+        column,
+        shelter,
+        design,
+        forces.attitude.roll,
+      )
+    }
+  }
+}
+
+proof fn open_end_has_no_shelter(
   ship: Tables,
   stacks: [Stack],
   own: Stack,
   windward: Side,
   height_m: F64,
 ) {
-  require is_sheltered(ship, stacks, own, windward, height_m)
+  claim if is_sheltered(ship, stacks, own, windward, height_m) {
+    not has_open_end(ship, stacks, own, windward)
+  }
 
-  claim every other in stacks {
-    if other.bay == own.bay
-        and own.position_in_bay(ship, own.row) is some(here)
+  prove every other in stacks {
+    if own.position_in_bay(ship, own.row) is some(here)
         and own.position_in_bay(ship, other.row) is some(there)
-        and match windward {
-          :port => -3.0 <= there.starboard_m - here.starboard_m < 0.0
-          :starboard => 0.0 < there.starboard_m - here.starboard_m <= 3.0
-        } {
+        and spans_spec(there, here) {
       spans_by_ends_spec(there, here)
     }
   } by {

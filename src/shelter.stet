@@ -180,7 +180,7 @@ spec fn stack_spans_spec(tables: Tables, other: Stack, own: Stack) -> Bool {
 }
 
 // It's no shorter, and neither end of `own` sticks out beyond it by over a billionth of a metre.
-spec fn spans_spec(other: Position, own: Position) -> Bool {
+pub spec fn spans_spec(other: Position, own: Position) -> Bool {
   spare_m = (other.length_m - own.length_m) / 2.0 + 1e-9
   other.length_m >= own.length_m and -spare_m <= other.forward_m - own.forward_m <= spare_m
 }

@@ -118,3 +118,26 @@ proof fn force_is_near(speed: F64, length_m: F64, height_m: F64, exact_m: F64) {
     ).abs() <= 1e-6
   }
 }
+
+// A band with no height in it spares a container nothing.
+pub proof fn empty_band_is_no_shelter(
+  kn: F64,
+  level: Level,
+  column: Column,
+  shelter: Shelter,
+  motion: Motion,
+  roll: Roll,
+) {
+  spec spared = if roll is :to_starboard { shelter.port } else { shelter.starboard }
+
+  claim if is_wind_on(kn, level, column, shelter, motion, roll)
+      and (motion.wind_m_per_s == 0.0 or spared.is_empty()) {
+    is_wind_on(kn, level, column, Shelter {}, motion, roll)
+  }
+
+  prove if spared.is_empty() {
+    identical(exposed_m(level, column, spared), level.container.height_m)
+  }
+
+  prove identical(exposed_m(level, column, Band {}), level.container.height_m)
+}
