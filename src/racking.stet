@@ -30,6 +30,9 @@ pub fn Tension.kn(self) -> F64 {
   if self is :taut(kn) { kn } else { 0.0 }
 }
 
+// Whether a rod takes part in a trial.
+type RodState = kept | dropped
+
 // Returns the tension in each of the column's rods, given the forces on each of its containers.
 pub fn tensions(column: Column, loads: [Loading]) -> List<Tension> fails Reason {
   require loads.size == column.levels.size
@@ -41,39 +44,53 @@ pub fn tensions(column: Column, loads: [Loading]) -> List<Tension> fails Reason 
     every tension in result { tension.kn() >= 0.0 }
   }
 
-  // Every rod is tried at first. Each later solving is without just those that were slack in the
-  // one before, or pushed, so none is added back. The answer is the last solving's.
-  claim before solve(_, _, tried, _) {
-    if solve called {
-      last solve returned earlier and drops_pushing(earlier, tried)
+  // Every rod is tried at first. Each later trial is without just those that were slack in the one
+  // before, or pushed, so none is added back. The answer is the last trial's.
+  claim before trial(_, _, tried, _) {
+    if trial called {
+      last trial returned earlier and follows_from(tried, earlier)
     } else {
-      every rod in tried { rod is not :slack }
+      every rod in tried { rod is :kept }
     }
   }
 
-  claim if succeeds { last solve returned answer and identical(answer, result) }
+  claim if succeeds { last trial returned answer and identical(answer, result) }
 
   // No answer is given with the rods tighter than they are.
   claim if succeeds {
-    last solve(_, _, _, play_m) returned _ and identical(play_m, column.play_m)
+    last trial(_, _, _, play_m) returned _ and identical(play_m, column.play_m)
   }
 
-  var rods = List.filled(column.rods.size, Tension.taut(0.0)), has_full_play = column.play_m == 0.0
+  var rods = List.filled(column.rods.size, RodState.kept)
+  if column.play_m != 0.0 {
+    tight = settle(column, loads, rods, 0.0)
+    rods = left_after(tight)
+  }
+
+  settled = settle(column, loads, rods, column.play_m)
+  check_slack(column, loads, settled)
+  settled
+}
+
+// Drops the rods that push, and tries again, until none does.
+fn settle(
+  column: Column,
+  loads: [Loading],
+  take start: List<RodState>,
+  play_m: F64,
+) -> List<Tension> fails Reason {
+  require loads.size == column.levels.size, start.size == column.rods.size
+
+  claim if succeeds { result.size == column.rods.size }
+
+  var rods = start
   loop {
-    decreases (if has_full_play { 0 } else { 1 }, rods.count(rod => rod is not :slack))
+    decreases rods.count(rod => rod is :kept)
 
-    solved = solve(column, loads, rods, if has_full_play { column.play_m } else { 0.0 })
-    if solved.any(rod => not rod.kn().is_finite()) { fail :overflow }
-    if solved.all(rod => rod.kn() >= 0.0) {
-      if has_full_play {
-        check_slack(column, loads, solved)
-        return solved
-      }
-
-      has_full_play = true
-    }
-
-    rods = drop_pushing(solved)
+    found = trial(column, loads, rods, play_m)
+    if found.any(rod => not rod.kn().is_finite()) { fail :overflow }
+    if found.all(rod => rod.kn() >= 0.0) { return found }
+    rods = left_after(found)
   }
 }
 
@@ -84,7 +101,7 @@ fn check_slack(column: Column, loads: [Loading], rods: [Tension]) fails Reason {
 
   claim if fails reason { reason.is_from_solving(column) }
 
-  for i, kn in stretch_kn(column, loads, rods, column.play_m) {
+  for i, kn in stretch_kn(column, loads, left_after(rods), column.play_m) {
     // A rod that's drawn out by just its play may be rounded to push, and then to pull once
     // dropped.
     rounding_kn = column.rods[i].kn_per_m * column.play_m * 1e-9
@@ -94,39 +111,32 @@ fn check_slack(column: Column, loads: [Loading], rods: [Tension]) fails Reason {
   }
 }
 
-spec fn drops_pushing(earlier: [Tension], later: [Tension]) -> Bool {
-  later.size == earlier.size and every i, rod in earlier {
-    (later[i] is :slack) == match rod {
-      :slack => true
-      :taut(kn) => kn < 0.0
-    }
-  }
-}
-
-fn drop_pushing(rods: [Tension]) -> List<Tension> {
+// Returns the rods that a trial leaves. Any that pushed is dropped, and any that was dropped stays
+// so.
+fn left_after(rods: [Tension]) -> List<RodState> {
   claim result.size == rods.size
-  claim every i, rod in rods { (result[i] is :slack) == (rod is :slack or rod.kn() < 0.0) }
+  claim every i, rod in rods { (result[i] is :dropped) == (rod is :slack or rod.kn() < 0.0) }
 
-  rods.map(rod => if rod.kn() < 0.0 { :slack } else { rod })
+  rods.map(rod => if rod is :slack or rod.kn() < 0.0 { :dropped } else { :kept })
 }
 
-// Solves the stack as if each rod that's still taut could push as well as pull.
-fn solve(column: Column, loads: [Loading], rods: [Tension], play_m: F64) -> List<Tension>
+// Works out the tensions as if each rod that's kept could push as well as pull.
+fn trial(column: Column, loads: [Loading], rods: [RodState], play_m: F64) -> List<Tension>
     fails Reason {
   require loads.size == column.levels.size, rods.size == column.rods.size
 
   claim if succeeds { result.size == rods.size }
   claim if succeeds {
-    every i, rod in rods { (result[i] is :slack) == (rod is :slack) }
+    every i, rod in rods { (result[i] is :slack) == (rod is :dropped) }
   }
 
   kns = stretch_kn(column, loads, rods, play_m)
-  List.filled_by(rods.size, i => if rods[i] is :slack { :slack } else { :taut(kns[i]) })
+  List.filled_by(rods.size, i => if rods[i] is :dropped { :slack } else { :taut(kns[i]) })
 }
 
-// Sways the stack against its taut rods, and returns the tension that this would give each rod,
-// whether it's taut or not.
-fn stretch_kn(column: Column, loads: [Loading], rods: [Tension], play_m: F64) -> List<F64>
+// Sways the stack against the rods that are kept, and returns the tension that this would give each
+// rod, whether it's kept or not.
+fn stretch_kn(column: Column, loads: [Loading], rods: [RodState], play_m: F64) -> List<F64>
     fails Reason {
   require loads.size == column.levels.size, rods.size == column.rods.size
 
@@ -146,7 +156,7 @@ fn stretch_kn(column: Column, loads: [Loading], rods: [Tension], play_m: F64) ->
 }
 
 // Returns how far each joint of one end moves to starboard, in metres.
-fn sway(column: Column, loads: [Loading], rods: [Tension], play_m: F64, end: End) -> List<F64>
+fn sway(column: Column, loads: [Loading], rods: [RodState], play_m: F64, end: End) -> List<F64>
     fails Reason {
   require loads.size == column.levels.size, rods.size == column.rods.size
 
@@ -167,7 +177,7 @@ fn sway(column: Column, loads: [Loading], rods: [Tension], play_m: F64, end: End
 
   var hold = List.filled(column.levels.size + 1, 0.0)
   for i, fitted in column.rods {
-    if fitted.rod.corner.end == end and rods[i] is not :slack {
+    if fitted.rod.corner.end == end and rods[i] is :kept {
       hold[joint(fitted)] += fitted.kn_per_m * fitted.to_starboard * fitted.to_starboard
 
       // A loose rod pulls like a tight one, less the force that would draw it out by its play.
@@ -202,5 +212,17 @@ fn joint(fitted: FittedRod) -> Int {
   match fitted.rod.casting {
     :bottom => fitted.level
     :top => fitted.level + 1
+  }
+}
+
+// The definition below is for claims.
+
+// A trial leaves out just the rods that were slack in the one before it, or that pushed.
+spec fn follows_from(later: [RodState], earlier: [Tension]) -> Bool {
+  later.size == earlier.size and every i, rod in earlier {
+    (later[i] is :dropped) == match rod {
+      :slack => true
+      :taut(kn) => kn < 0.0
+    }
   }
 }

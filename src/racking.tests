@@ -53,7 +53,7 @@ test "dropping one rod can slacken another" {
   rods = [cross_rod(82, :aft_starboard), cross_rod(84, :aft_starboard)]
   column = Column.of(ship(rods), amidships("test", [box(82), box(84)]))
   loads = thrown([400.0, -220.0])
-  first = solve(column, loads, [:taut(0.0), :taut(0.0)], 0.0)
+  first = trial(column, loads, [:kept, :kept], 0.0)
   expect first[0].kn() > 0.0 and first[1].kn() < 0.0
   expect tensions(column, loads) == [:slack, :slack]
 }
