@@ -9,7 +9,7 @@
 // and one that's needed could seem slack and be dropped with them. If the loads all go one way, any
 // rod that then pushes is adding to the sway, so dropping it can't stretch another.
 import ./force { End, Force }
-import ./stack { Column, FittedRod, Reason }
+import ./stack { Column, FittedRod, Level, Reason }
 import ./wind { Wind }
 
 // A loose rod's tension is the difference of two forces, one of which draws it out by its play. If
@@ -145,15 +145,20 @@ fn stretch_kn(column: Column, loads: [Loading], rods: [RodState], play_m: F64) -
   fore = sway(column, loads, rods, play_m, :fore)
   aft = sway(column, loads, rods, play_m, :aft)
   column.rods.map(fitted => {
-    joints = match fitted.rod.corner.end {
+    sways_m = match fitted.rod.corner.end {
       :fore => fore
       :aft => aft
     }
 
     // Swaying toward the anchor shortens the rod. Subtracting from 0 avoids a tension of -0.
-    0.0 - fitted.kn_per_m * fitted.to_starboard * joints[joint(fitted)] - fitted.kn_per_m * play_m
+    0.0
+      - fitted.kn_per_m * fitted.to_starboard * sways_m[joint_of(fitted)]
+      - fitted.kn_per_m * play_m
   })
 }
+
+// The force to starboard on one joint, and the stiffness of the springs that hold it to the ship.
+data Joint { push_kn: F64 = 0.0, hold_kn_per_m: F64 = 0.0 }
 
 // Returns how far each joint of one end moves to starboard, in metres.
 fn sway(column: Column, loads: [Loading], rods: [RodState], play_m: F64, end: End) -> List<F64>
@@ -162,53 +167,79 @@ fn sway(column: Column, loads: [Loading], rods: [RodState], play_m: F64, end: En
 
   claim if succeeds { result.size == column.levels.size + 1 }
 
-  // Each end takes half of a container's load, and splits it between its top and its bottom.
-  var push = List.filled(column.levels.size + 1, 0.0)
-  for i, level in column.levels {
+  var joints = spread_loads(column.levels, loads)
+  for i, fitted in column.rods {
+    if fitted.rod.corner.end == end and rods[i] is :kept {
+      joints[joint_of(fitted)].add_rod(fitted, play_m)
+    }
+  }
+
+  sweep_down(edit joints, column.levels, end)
+  sweep_up(joints, column.levels, end)
+}
+
+// Each end takes half of a container's load, and splits it between its top and its bottom.
+fn spread_loads(levels: [Level], loads: [Loading]) -> List<Joint> {
+  require loads.size == levels.size
+
+  claim result.size == levels.size + 1
+
+  var joints = List.filled(levels.size + 1, Joint {})
+  for i, level in levels {
     Loading { sea, wind } = loads[i]
     for (kn, centre) in [
       (sea.starboard, level.container.centre_of_gravity),
       (wind.starboard_kn, wind.centre),
     ] {
-      push[i] += kn / 2.0 * (1.0 - centre)
-      push[i + 1] += kn / 2.0 * centre
+      joints[i].push_kn += kn / 2.0 * (1.0 - centre)
+      joints[i + 1].push_kn += kn / 2.0 * centre
     }
-  }
-
-  var hold = List.filled(column.levels.size + 1, 0.0)
-  for i, fitted in column.rods {
-    if fitted.rod.corner.end == end and rods[i] is :kept {
-      hold[joint(fitted)] += fitted.kn_per_m * fitted.to_starboard * fitted.to_starboard
-
-      // A loose rod pulls like a tight one, less the force that would draw it out by its play.
-      play_kn = fitted.kn_per_m * play_m
-      if play_kn > largest_play_kn { fail :overflow }
-      push[joint(fitted)] -= play_kn * fitted.to_starboard
-    }
-  }
-
-  // Going down, all that's above a joint is replaced by one more push and one more spring on it.
-  for i, level in reverse column.levels {
-    frame = level.container.racking_kn_per_m(end)
-
-    // Dividing by infinity would give a sway of 0, and so no tension in the stiffest rods.
-    if not (frame + hold[i + 1]).is_finite() { fail :overflow }
-    passed_down = frame / (frame + hold[i + 1])
-    push[i] += push[i + 1] * passed_down
-    hold[i] += hold[i + 1] * passed_down
-  }
-
-  // Going up, each joint's place then follows from that of the one below.
-  var joints = List.filled(column.levels.size + 1, 0.0)
-  for i, level in column.levels {
-    frame = level.container.racking_kn_per_m(end)
-    joints[i + 1] = (push[i + 1] + frame * joints[i]) / (frame + hold[i + 1])
   }
 
   joints
 }
 
-fn joint(fitted: FittedRod) -> Int {
+// A loose rod pulls like a tight one, less the force that would draw it out by its play.
+fn Joint.add_rod(edit self, fitted: FittedRod, play_m: F64) fails Reason {
+  play_kn = fitted.kn_per_m * play_m
+  if play_kn > largest_play_kn { fail :overflow }
+  @hold_kn_per_m += fitted.kn_per_m * fitted.to_starboard * fitted.to_starboard
+  @push_kn -= play_kn * fitted.to_starboard
+}
+
+// Going down, all that's above a joint is replaced by one more push and one more spring on it.
+fn sweep_down(edit joints: [Joint], levels: [Level], end: End) fails Reason {
+  require joints.size == levels.size + 1
+
+  for i, level in reverse levels {
+    frame = level.container.racking_kn_per_m(end)
+    above = joints[i + 1]
+
+    // Dividing by infinity would give a sway of 0, and so no tension in the stiffest rods.
+    if not (frame + above.hold_kn_per_m).is_finite() { fail :overflow }
+    passed_down = frame / (frame + above.hold_kn_per_m)
+    joints[i].push_kn += above.push_kn * passed_down
+    joints[i].hold_kn_per_m += above.hold_kn_per_m * passed_down
+  }
+}
+
+// Going up, each joint's sway then follows from that of the one below.
+fn sweep_up(joints: [Joint], levels: [Level], end: End) -> List<F64> {
+  require joints.size == levels.size + 1
+
+  claim result.size == joints.size
+
+  var sways_m = List.filled(joints.size, 0.0)
+  for i, level in levels {
+    frame = level.container.racking_kn_per_m(end)
+    top = joints[i + 1]
+    sways_m[i + 1] = (top.push_kn + frame * sways_m[i]) / (frame + top.hold_kn_per_m)
+  }
+
+  sways_m
+}
+
+fn joint_of(fitted: FittedRod) -> Int {
   match fitted.rod.casting {
     :bottom => fitted.level
     :top => fitted.level + 1
