@@ -270,7 +270,6 @@ proof fn exposes_each(
   open_end_has_no_shelter(ship, stacks, own, windward, band.bottom_m)
   prove design.wind_m_per_s == 0.0 or band.is_empty()
 
-  prove Column.of(ship, own) returns column and column.levels.size == found.size
   if Column.of(ship, own) returns column {
     prove every i, container in found {
       every forces in container.cases {
@@ -309,6 +308,7 @@ proof fn open_end_has_no_shelter(
     not has_open_end(ship, stacks, own, windward)
   }
 
+  // Shelter only comes from a row that spans the stack's own, and such a row covers both its ends.
   prove every other in stacks {
     if own.position_in_bay(ship, own.row) is some(here)
         and own.position_in_bay(ship, other.row) is some(there)
