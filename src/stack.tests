@@ -1,4 +1,4 @@
-import ./samples { amidships, box, position, ship }
+import ./samples { amidships, box, position, ship, ship_with }
 
 test "containers stand in order of their tiers, each with its own limits" {
   high_cube = Container { ..box(84), height_m: 2.9 }
@@ -107,6 +107,28 @@ test "a stack with several faults gets the first in order, until each is mended"
   expect reason_for(stack, tables) == :rod_has_no_length("short")
   stack.lashing = none
   expect reason_for(stack, tables) == :bad_play
+}
+
+test "a container's own numbers are judged in order, after its limits and before its slot" {
+  (tier, below, slot_fault) = each<(Int, List<Container>, Reason)>(
+    (82, [], :below_base(82)),
+    (84, [box(84)], :repeated_tier(84)),
+    (86, [], :nothing_below(86)),
+  )
+  tables = ship_with([Position { ..position(0, 0.0), bottom_tier: 84 }])
+  limp = Container { ..box(tier), door_end_kn_per_m: 0.0 }
+  off_centre = Container { ..limp, centre_of_gravity: 2.0 }
+  flat = Container { ..off_centre, height_m: 0.0 }
+  light = Container { ..flat, weight_kg: 0 }
+  (container, reason) = each<(Container, Reason)>(
+    (Container { ..light, tier: 85 }, :no_limits(85)),
+    (light, :bad_weight(tier)),
+    (flat, :bad_height(tier)),
+    (off_centre, :bad_centre_of_gravity(tier)),
+    (limp, :bad_stiffness(tier)),
+    (box(tier), slot_fault),
+  )
+  expect reason_for(amidships(none, below + [container]), tables) == reason
 }
 
 test "a container with an impossible number is refused" {
